@@ -1,0 +1,104 @@
+// A game, from the first eruption to the last. No other file can change one, so its claims hold
+// whatever the page does.
+import ./flow { Obstacle, lava_used, obstacle, reaches_sea, runs_from_vent }
+import ./tile { Tile }
+import ./turn { after_turn }
+
+pub type Game {
+  pub readonly first_tiles: List<Tile>,
+  pub readonly tiles: List<Tile>,
+  // How much lava each turn's eruption brings.
+  pub readonly supplies: List<Size>,
+  // The flow of each turn that's over, which is empty if the volcano slept.
+  pub readonly history: List<List<Int>>,
+  // The flow that's being laid.
+  pub readonly flow: List<Int>,
+}
+  claim @tiles.size == @first_tiles.size and @history.size <= @supplies.size
+  claim runs_from_vent(@tiles, @flow)
+  claim lava_used(@tiles, @flow) <= (@supplies.get(@history.size) else 0)
+  claim every i, tile in @tiles {
+    tile.age == turns_since_covered(@history, i, @first_tiles[i].age)
+  }
+
+// Counts back through the turns until it meets a flow that covered the tile.
+spec fn turns_since_covered(history: [List<Int>], index: Int, first_age: Int) -> Int {
+  latest = history.last() else return first_age
+  if latest.has(index) { return 0 }
+  1 + turns_since_covered(history[..history.size - 1], index, first_age)
+}
+
+pub fn Game.new(tiles: [Tile], supplies: [Size]) -> Game {
+  vent = tiles.find_where(tile => tile.is_vent()) else panic("the island has no vent")
+  Game { first_tiles: tiles, tiles, supplies, history: [], flow: [vent] }
+}
+
+pub fn Game.is_over(self) -> Bool { @history.size == @supplies.size }
+
+pub fn Game.supply(self) -> Int { @supplies.get(@history.size) else 0 }
+
+pub fn Game.lava_left(self) -> Int { @supply() - lava_used(@tiles, @flow) }
+
+pub fn Game.obstacle(self, target: Int) -> Obstacle? {
+  obstacle(@tiles, @flow, target, @lava_left())
+}
+
+pub fn Game.can_harden(self) -> Bool { not @is_over() and reaches_sea(@tiles, @flow) }
+
+// Runs the flow onto one more tile. Returns false, and changes nothing, if it can't go there.
+pub fn Game.lay(edit self, target: Int) -> Bool {
+  spec before = old self
+  claim result
+    == (0 <= target < before.tiles.size
+      and not before.flow.has(target)
+      and before.tiles[target].cost() <= before.lava_left()
+      and any source in before.flow { flow.feeds(before.tiles[source], before.tiles[target]) })
+  claim @flow == if result { before.flow + [target] } else { before.flow }
+  claim @tiles == before.tiles and @history == before.history
+
+  if @obstacle(target) is not none { return false }
+  @flow.push(target)
+  true
+}
+
+// Ends the turn by hardening the flow. Returns false, and changes nothing, if it's short of the
+// sea.
+pub fn Game.harden(edit self) -> Bool {
+  spec before = old self
+  claim result == (not before.is_over() and any i in before.flow { before.tiles[i].elevation <= 0 })
+  claim if result {
+    @tiles == after_turn(before.tiles, before.flow) and @history == before.history + [before.flow]
+  } else {
+    identical(self, before)
+  }
+
+  if not @can_harden() { return false }
+  @end_turn(copy @flow)
+  true
+}
+
+// Ends the turn with no eruption. Returns false if the game is over.
+pub fn Game.sleep(edit self) -> Bool {
+  spec before = old self
+  claim result == not before.is_over()
+  claim if result { @tiles == after_turn(before.tiles, []) } else { identical(self, before) }
+
+  if @is_over() { return false }
+  @end_turn([])
+  true
+}
+
+fn Game.end_turn(edit self, take covered: List<Int>) {
+  require not @is_over()
+
+  @tiles = after_turn(@tiles, covered)
+  @history.push(covered)
+  @flow = [@flow[0]]
+}
+
+// The island as it stood after this many turns.
+pub fn Game.tiles_after(self, turns: Int) -> List<Tile> {
+  var tiles = @first_tiles
+  for covered in @history[..turns] { tiles = after_turn(tiles, covered) }
+  tiles
+}

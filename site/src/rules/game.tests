@@ -1,0 +1,61 @@
+import ./samples { row }
+
+// From the vent: a bare slope, a forest, a shallow, deep water, and a forest on an islet.
+fn coast() -> Game {
+  var tiles = row([4, 3, 2, -1, -2, 1]).map(tile => Tile { ..tile, age: 20 })
+  tiles[2].cover = :old_forest
+  tiles[5].cover = :old_forest
+  Game(tiles, [4, 5, 9, 9])
+}
+
+fn pour(edit game: Game, targets: [Int]) {
+  for target in targets { expect game.lay(target) }
+  expect game.harden()
+}
+
+test "a flow buries what it covers, raises it, and makes new coast" {
+  var game = coast()
+  pour(edit game, [1, 2, 3])
+  expect game.tiles.map(tile => tile.elevation) == [4, 4, 3, 1, -2, 1]
+  expect game.tiles.map(tile => tile.cover.stage) == [0, 0, 0, 0, 0, 4]
+  expect game.flow == [0] and game.lava_left() == 5
+}
+
+test "a flow can't harden until it reaches the sea, or outrun its lava" {
+  var game = coast()
+  expect game.lay(1) and game.lay(2) and not game.harden()
+  expect game.lay(3) and game.lava_left() == 1 and not game.lay(4)
+}
+
+test "a tile's age counts the turns since it was last covered" {
+  var game = coast()
+  pour(edit game, [1, 2, 3])
+  expect game.sleep() and game.sleep()
+  expect (game.tiles[3].age, game.tiles[3].cover, game.tiles[5].age) == (2, :lichen, 23)
+  pour(edit game, [1, 2, 3, 4])
+  expect (game.tiles[3].age, game.tiles[3].cover, game.tiles[5].age) == (0, :bare, 24)
+  expect game.tiles_after(4) == game.tiles and game.tiles_after(3)[3].age == 2
+}
+
+test "a forest that's buried seeds nothing in that turn" {
+  var tiles = row([4, 3, -1, 1]).map(tile => Tile { ..tile, age: 20 })
+  tiles[1].cover = :old_forest
+  var game = Game(tiles, [9])
+  pour(edit game, [1, 2])
+  expect game.tiles[3].cover == :bare
+}
+
+test "a channel that's used too often rises above the vent" {
+  var game = coast()
+  pour(edit game, [1, 2, 3])
+  pour(edit game, [1, 2, 3, 4])
+  expect game.obstacle(1) == :uphill
+}
+
+test "sleeping drops the flow, and nothing moves after the last turn" {
+  var game = coast()
+  expect game.lay(1) and game.lay(2)
+  for _ in 0..4 { expect game.sleep() }
+  expect game.tiles[2].cover == :old_forest
+  expect game.is_over() and not game.lay(1) and not game.sleep() and not game.harden()
+}
