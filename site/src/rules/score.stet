@@ -1,0 +1,37 @@
+// What an island is worth: its size, its old forest, and the wildlife that comes where several
+// stages of growth stand side by side.
+import ./tile { Tile, plants }
+
+pub table Prize | label: Str      | points: Int | rule: Str {
+  land          | "Land"          | 2           | "Each tile above the sea"
+  old_forest    | "Old forest"    | 5           | "Each tile still standing"
+  butterflies   | "Butterflies"   | 2           | "Where three stages of growth meet"
+  honeycreepers | "Honeycreepers" | 6           | "Where all four stages meet"
+}
+
+// How many of the four stages grow on this tile and the six around it.
+pub fn variety(tiles: [Tile], tile: Tile) -> Int {
+  around = tiles.filter(other => other.place.distance(tile.place) <= 1)
+  plants.count(plant => around.any(other => other.cover.stage == plant.stage))
+}
+
+// The wildlife that lives on this tile. None lives on bare rock.
+pub fn wildlife(tiles: [Tile], tile: Tile) -> Prize? {
+  if tile.cover == :bare { return none }
+  match variety(tiles, tile) {
+    3 => :butterflies
+    4 => :honeycreepers
+    else => none
+  }
+}
+
+// How many tiles win this prize.
+pub fn count(tiles: [Tile], prize: Prize) -> Int {
+  match prize {
+    :land => tiles.count(tile => tile.is_land())
+    :old_forest => tiles.count(tile => tile.cover == :old_forest)
+    :butterflies | :honeycreepers => tiles.count(tile => wildlife(tiles, tile) == prize)
+  }
+}
+
+pub fn total(tiles: [Tile]) -> Int { Prize.all.sum(prize => count(tiles, prize) * prize.points) }
