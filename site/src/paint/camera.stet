@@ -1,0 +1,64 @@
+// Where things appear. The picture is measured in tile widths, from the foot of the vent, and the
+// island is seen from the south and above.
+import math { tau }
+import ../rules/hex { Hex }
+import ../rules/tile { Tile }
+
+pub data Point { x: F64, y: F64 }
+
+// How much the ground is foreshortened.
+pub const tilt = 0.8
+
+// How far one step of height lifts a tile.
+pub const step_height = 0.11
+
+// The part of the picture that always shows.
+const view_width = 14.2
+const view_height = 11.2
+
+// From the middle of a tile to its corners, clockwise from the lower right one.
+pub const corners = List.filled_by(6, i => on_ground((F64(i) + 0.5) * tau / 6.0, 1.0 / 3.0.sqrt()))
+
+pub fn on_ground(bearing: F64, distance: F64) -> Point {
+  Point { x: distance * bearing.cos(), y: distance * bearing.sin() * tilt }
+}
+
+pub fn Point.moved(self, right: F64, down: F64) -> Point { Point { x: @x + right, y: @y + down } }
+
+pub fn Point.plus(self, offset: Point) -> Point { @moved(offset.x, offset.y) }
+
+pub fn Point.toward(self, goal: Point, share: F64) -> Point {
+  @moved((goal.x - @x) * share, (goal.y - @y) * share)
+}
+
+// The middle of a place, at sea level.
+pub fn foot(place: Hex) -> Point {
+  (x, y) = place.on_map()
+  Point { x, y: y * tilt }
+}
+
+pub fn top(tile: Tile) -> Point {
+  foot(tile.place).moved(0.0, -F64(tile.height()) * step_height)
+}
+
+// A canvas of this size in pixels, with the picture fitted in the middle of it.
+pub data Camera { width: F64, height: F64 }
+
+pub fn Camera.scale(self) -> F64 { min(@width / view_width, @height / view_height) }
+
+pub fn Camera.to_pixels(self, point: Point) -> Point {
+  Point { x: @width / 2.0 + point.x * @scale(), y: @height / 2.0 + point.y * @scale() }
+}
+
+pub fn Camera.to_picture(self, pixel: Point) -> Point {
+  Point { x: (pixel.x - @width / 2.0) / @scale(), y: (pixel.y - @height / 2.0) / @scale() }
+}
+
+// The tile that shows at this point, by its top or its cliff. Later tiles stand in front.
+pub fn tile_at(tiles: [Tile], point: Point) -> Int? {
+  tiles.find_last_where(tile => {
+    across = (point.x - top(tile).x).abs()
+    half_depth = corners[1].y * (1.0 - across)
+    across <= 0.5 and top(tile).y - half_depth <= point.y <= foot(tile.place).y + half_depth
+  })
+}

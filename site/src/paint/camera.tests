@@ -1,0 +1,19 @@
+import ../rules/terrain
+
+test "the middle of each tile of a new island is in view, and picks that tile" {
+  tiles = terrain.new_game(each(1..20)).tiles
+  camera = each(Camera { width: 900.0, height: 500.0 }, Camera { width: 360.0, height: 700.0 })
+  for index, tile in tiles {
+    pixel = camera.to_pixels(top(tile))
+    expect 0.0 < pixel.x < camera.width and 0.0 < pixel.y < camera.height
+    expect tile_at(tiles, camera.to_picture(pixel)) == index
+  }
+}
+
+test "a tall tile hides the one behind it, and open ocean picks nothing" {
+  behind = Tile { place: Hex { q: 1, r: -2 }, elevation: 1 }
+  tower = Tile { place: Hex { q: 0, r: 0 }, elevation: 12 }
+  expect tile_at([behind, tower], top(behind)) == 1
+  expect tile_at([behind, tower], foot(tower.place)) == 1
+  expect tile_at([behind, tower], Point { x: 0.6, y: 0.0 }) is none
+}

@@ -1,0 +1,64 @@
+// The land, as columns of basalt.
+import browser
+import ../rules/tile { Cover, Tile }
+import ./brush { Pen, noise }
+import ./camera { Point, corners, foot, top }
+
+// Hue, saturation and lightness. Each stage is darker than the one before, as well as greener, so
+// that they can be told apart without color.
+table ground_tone(cover: Cover) -> (Int, Int, F64) {
+  :bare       => (255, 7, 24.0)
+  :lichen     => (52, 22, 62.0)
+  :ferns      => (80, 50, 53.0)
+  :shrubs     => (108, 38, 42.0)
+  :trees      => (146, 48, 27.0)
+  :old_forest => (168, 60, 16.0)
+}
+
+pub fn paint(pen: Pen, tiles: [Tile]) {
+  for tile in tiles {
+    paint_cliffs(pen, tile)
+    paint_ground(pen, tile)
+    if tile.is_vent() { paint_cone(pen, top(tile)) }
+  }
+}
+
+// The sun is in the west. A line marks each step of height, so that heights can be counted.
+fn paint_cliffs(pen: Pen, tile: Tile) {
+  (high, low) = (top(tile), foot(tile.place))
+  (right, front, left) = (corners[0], corners[1], corners[2])
+  for (side, color) in [(left, "#574a4c"), (right, "#2f2932")] {
+    brush.polygon(pen, [high.plus(side), high.plus(front), low.plus(front), low.plus(side)], color)
+  }
+
+  for step in 1..tile.height() {
+    seam = low.moved(0.0, -F64(step) * camera.step_height)
+    brush.line(pen, [seam.plus(left), seam.plus(front), seam.plus(right)], 0.012, "#1c171f88")
+  }
+}
+
+fn paint_ground(pen: Pen, tile: Tile) {
+  (hue, saturation, base) = ground_tone(tile.cover)
+  lightness = base + noise(tile.place, 0) * 4.0 - 2.0
+  brush.hexagon(pen, top(tile), 1.0, "hsl({hue} {saturation}% {lightness + 7.0}%)")
+  brush.hexagon(pen, top(tile), 0.95, "hsl({hue} {saturation}% {lightness}%)")
+}
+
+// Where the mouth of the cone is, above the top of the vent's tile.
+pub fn crater(base: Point) -> Point { base.moved(0.0, -0.42) }
+
+fn paint_cone(pen: Pen, base: Point) {
+  mouth = crater(base)
+  (left, right) = (mouth.moved(-0.24, 0.0), mouth.moved(0.24, 0.0))
+  skirt = [(-0.49, 0.12), (-0.24, 0.3), (0.04, 0.36), (0.3, 0.27), (0.49, 0.12)].map(
+    ((x, y)) => base.moved(x, y)
+  )
+  for i, color in ["#9a6a58", "#80544a", "#5f3f3e", "#452f34"] {
+    rim = left.toward(right, F64(i) / 4.0)
+    brush.polygon(pen, [rim, skirt[i], skirt[i + 1], skirt[4], right], color)
+  }
+
+  brush.blob(pen, mouth, 0.25, "#3a2428", squash: 0.55)
+  brush.blob(pen, mouth, 0.19, "#ff6a1f", squash: 0.5)
+  brush.blob(pen, mouth, 0.11, "#ffd45e", squash: 0.5)
+}

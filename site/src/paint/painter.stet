@@ -1,0 +1,55 @@
+// Keeps a canvas showing the island.
+import browser
+import ../rules/tile { Tile }
+import ./brush { Pen }
+import ./camera { Camera }
+import ./land
+import ./sea
+
+// The land has thousands of strokes and seldom changes, so it's kept on a canvas of its own.
+pub type Painter { pen: Pen, land_pen: Pen, tiles: List<Tile> = [] }
+
+pub fn Painter.new(canvas: HTMLCanvasElement) -> Painter? {
+  pen = try canvas.get_context("2d")
+  Painter { pen, land_pen: try document.create_element("canvas").get_context("2d") }
+}
+
+pub fn Painter.paint(edit self, tiles: [Tile], seconds: F64) {
+  width = pixels(@pen.canvas.client_width)
+  height = pixels(@pen.canvas.client_height)
+  is_resized = (width, height) != (@pen.canvas.width, @pen.canvas.height)
+  if is_resized or tiles != @tiles {
+    @tiles = tiles
+    wipe(@land_pen, width, height)
+    land.paint(@land_pen, tiles)
+  }
+
+  wipe(@pen, width, height)
+  sea.paint(@pen, tiles, seconds)
+  @copy_land()
+}
+
+fn Painter.copy_land(self) {
+  @pen.save()
+  @pen.reset_transform()
+  @pen.draw_image(@land_pen.canvas, 0, 0)
+  @pen.restore()
+}
+
+// More than two pixels to a point costs frames, and shows nothing more. A canvas with no pixels at
+// all can't be copied.
+fn pixels(length: Int) -> Int {
+  (F64(length) * min(window.device_pixel_ratio, 2.0)).to_int_clamped(low: 1)
+}
+
+// Leaves the canvas blank at this size, with its pen ready to draw in the picture's own units.
+fn wipe(pen: Pen, width: Int, height: Int) {
+  if pen.canvas.width != width { pen.canvas.width = width }
+  if pen.canvas.height != height { pen.canvas.height = height }
+  pen.reset_transform()
+  pen.clear_rect(0, 0, width, height)
+  view = Camera { width: F64(width), height: F64(height) }
+  pen.set_transform(view.scale(), 0, 0, view.scale(), view.width / 2.0, view.height / 2.0)
+  pen.line_cap = :round
+  pen.line_join = :round
+}
