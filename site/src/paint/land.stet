@@ -3,6 +3,7 @@ import browser
 import ../rules/tile { Cover, Tile }
 import ./brush { Pen, noise }
 import ./camera { Point, corners, foot, top }
+import ./plants
 
 // Hue, saturation and lightness. Each stage is darker than the one before, as well as greener, so
 // that they can be told apart without color.
@@ -17,8 +18,10 @@ table ground_tone(cover: Cover) -> (Int, Int, F64) {
 
 pub fn paint(pen: Pen, tiles: [Tile]) {
   for tile in tiles {
+    if tile.is_sea() { continue }
     paint_cliffs(pen, tile)
     paint_ground(pen, tile)
+    plants.paint(pen, tile.cover, tile.place, top(tile), 1.0)
     if tile.is_vent() { paint_cone(pen, top(tile)) }
   }
 }
