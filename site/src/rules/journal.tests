@@ -1,0 +1,56 @@
+import random
+
+// On every island, the tiles from here on run east from the vent.
+const vent = 81
+
+fn eastward(count: Size) -> List<Move> { List.filled_by(count, i => Move.lay(vent + 1 + i)) }
+
+test "a move that's refused isn't written down" {
+  var journal = Journal { island: 1 }
+  journal.add([:harden, :lay(0), :lay(vent + 1), :lay(vent + 1), :lay(-5)])
+  expect journal.moves == [:lay(vent + 1)]
+}
+
+test "undo melts the last flow again, and then takes it back a tile at a time" {
+  var journal = Journal { island: 1 }
+  journal.add(eastward(4))
+  molten = journal.replay()
+  journal.add([:harden])
+  expect journal.replay().history.size == 1
+  journal.undo()
+  expect journal.replay() == molten
+  for _ in 0..5 { journal.undo() }
+  expect journal.replay() == terrain.new_game(1)
+}
+
+test "lifting a tile takes what it fed, and leaves other branches and earlier turns" {
+  var journal = Journal { island: 1 }
+  journal.add(eastward(4) + [:harden] + eastward(3) + [:lay(vent - 1)])
+  journal.lift(vent + 2)
+  expect journal.replay().flow == [vent, vent + 1, vent - 1]
+  expect journal.replay().history[0].size == 5
+}
+
+test "a whole game of random flows agrees with a plain tally of each tile" (
+  island: u16,
+  luck: u16,
+) {
+  var game = terrain.new_game(island), rng = random.new(luck)
+  var covered_on = game.tiles.map(tile => -tile.age)
+  for turn in 1..=terrain.turn_count {
+    for _ in 0..400 { _ = game.lay(rng.below(game.tiles.size)) }
+    flow = copy game.flow
+    if game.harden() {
+      for index in flow { covered_on[index] = turn }
+    } else {
+      expect game.sleep()
+    }
+
+    for index, tile in game.tiles {
+      expect tile.age == turn - covered_on[index] and tile.age >= tile.cover.min_age
+      expect tile.is_land() or tile.cover == :bare
+    }
+  }
+
+  expect game.is_over()
+}
