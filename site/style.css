@@ -2,5 +2,34 @@
 
 @palette { color: #ff7a33; gray: cool }
 
-body { margin: 0; background: #082338 }
-canvas { display: block; width: 100%; height: 100dvh }
+:root {
+  --font-heading: "Iowan Old Style", "Palatino Linotype", Palatino, Georgia, serif;
+  --radius: 10px;
+  --ocean: #082338;
+  --glass: #061a2acc;
+  --rule: #ffffff1f;
+  --faint: #a5bdca;
+  --lava: #ff8a3d;
+  --alarm: #ffb199;
+  --leaf: #a6e07a;
+}
+
+body { margin: 0; background: var(--ocean) }
+h1, h2, h3, p { margin: 0 }
+
+.game {
+  display: grid;
+  grid-template: "island header" auto "island panel" minmax(0, 1fr) "controls panel" auto / minmax(0, 1fr) 21.5rem;
+  height: 100dvh;
+  min-height: 30rem;
+  background: radial-gradient(ellipse at 38% 44%, #14607f, #0c3a58 42%, var(--ocean) 80%);
+}
+
+@media (max-width: 56rem) {
+  .game {
+    grid-template: "header" "island" min(84vw, 75dvh) "controls" "panel" 1fr / minmax(0, 1fr);
+    height: auto;
+    min-height: 100dvh;
+    background: radial-gradient(circle at 50% 16rem, #14607f, #0c3a58 14rem, var(--ocean) 30rem);
+  }
+}

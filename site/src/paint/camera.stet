@@ -27,6 +27,8 @@ pub fn Point.moved(self, right: F64, down: F64) -> Point { Point { x: @x + right
 
 pub fn Point.plus(self, offset: Point) -> Point { @moved(offset.x, offset.y) }
 
+pub fn Point.distance(self, other: Point) -> F64 { (@x - other.x).hypot(@y - other.y) }
+
 pub fn Point.toward(self, goal: Point, share: F64) -> Point {
   @moved((goal.x - @x) * share, (goal.y - @y) * share)
 }
@@ -40,6 +42,9 @@ pub fn foot(place: Hex) -> Point {
 pub fn top(tile: Tile) -> Point {
   foot(tile.place).moved(0.0, -F64(tile.height()) * step_height)
 }
+
+// The mouth of the cone that stands on the vent.
+pub fn crater(vent: Tile) -> Point { top(vent).moved(0.0, -0.42) }
 
 // A canvas of this size in pixels, with the picture fitted in the middle of it.
 pub data Camera { width: F64, height: F64 }
@@ -61,4 +66,11 @@ pub fn tile_at(tiles: [Tile], point: Point) -> Int? {
     half_depth = corners[1].y * (1.0 - across)
     across <= 0.5 and top(tile).y - half_depth <= point.y <= foot(tile.place).y + half_depth
   })
+}
+
+// The one of these tiles whose middle this point is close to. Its edges don't count, so that a drag
+// can graze a forest without burning it.
+pub fn nearest_top(tiles: [Tile], among: [Int], point: Point) -> Int? {
+  nearest = try among.min_by(index => top(tiles[index]).distance(point))
+  if top(tiles[nearest]).distance(point) <= 0.3 { nearest } else { none }
 }

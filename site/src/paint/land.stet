@@ -3,7 +3,9 @@ import browser
 import ../rules/tile { Cover, Tile }
 import ./brush { Pen, noise }
 import ./camera { Point, corners, foot, top }
+import ./lava
 import ./plants
+import ./scene { Scene }
 
 // Hue, saturation and lightness. Each stage is darker than the one before, as well as greener, so
 // that they can be told apart without color.
@@ -16,13 +18,19 @@ table ground_tone(cover: Cover) -> (Int, Int, F64) {
   :old_forest => (168, 60, 16.0)
 }
 
-pub fn paint(pen: Pen, tiles: [Tile]) {
-  for tile in tiles {
-    if tile.is_sea() { continue }
+pub fn paint(pen: Pen, scene: Scene) {
+  for index, tile in scene.tiles {
+    is_molten = scene.flow.has(index)
+    if tile.is_sea() and not is_molten { continue }
     paint_cliffs(pen, tile)
     paint_ground(pen, tile)
-    plants.paint(pen, tile.cover, tile.place, top(tile), 1.0)
-    if tile.is_vent() { paint_cone(pen, top(tile)) }
+    if tile.is_vent() {
+      paint_cone(pen, tile)
+    } else if is_molten {
+      lava.paint_pool(pen, tile)
+    } else {
+      plants.paint(pen, tile.cover, tile.place, top(tile), 1.0)
+    }
   }
 }
 
@@ -47,11 +55,8 @@ fn paint_ground(pen: Pen, tile: Tile) {
   brush.hexagon(pen, top(tile), 0.95, "hsl({hue} {saturation}% {lightness}%)")
 }
 
-// Where the mouth of the cone is, above the top of the vent's tile.
-pub fn crater(base: Point) -> Point { base.moved(0.0, -0.42) }
-
-fn paint_cone(pen: Pen, base: Point) {
-  mouth = crater(base)
+fn paint_cone(pen: Pen, vent: Tile) {
+  (base, mouth) = (top(vent), camera.crater(vent))
   (left, right) = (mouth.moved(-0.24, 0.0), mouth.moved(0.24, 0.0))
   skirt = [(-0.49, 0.12), (-0.24, 0.3), (0.04, 0.36), (0.3, 0.27), (0.49, 0.12)].map(
     ((x, y)) => base.moved(x, y)

@@ -1,32 +1,37 @@
 // Keeps a canvas showing the island.
 import browser
-import ../rules/tile { Tile }
 import ./brush { Pen }
 import ./camera { Camera }
 import ./land
+import ./lava
+import ./marks
+import ./scene { Scene }
 import ./sea
 
 // The land has thousands of strokes and seldom changes, so it's kept on a canvas of its own.
-pub type Painter { pen: Pen, land_pen: Pen, tiles: List<Tile> = [] }
+pub type Painter { pen: Pen, land_pen: Pen, scene: Scene = Scene {} }
 
 pub fn Painter.new(canvas: HTMLCanvasElement) -> Painter? {
   pen = try canvas.get_context("2d")
   Painter { pen, land_pen: try document.create_element("canvas").get_context("2d") }
 }
 
-pub fn Painter.paint(edit self, tiles: [Tile], seconds: F64) {
+pub fn Painter.paint(edit self, scene: Scene, seconds: F64) {
   width = pixels(@pen.canvas.client_width)
   height = pixels(@pen.canvas.client_height)
   is_resized = (width, height) != (@pen.canvas.width, @pen.canvas.height)
-  if is_resized or tiles != @tiles {
-    @tiles = tiles
+  if is_resized or scene.tiles != @scene.tiles or scene.flow != @scene.flow {
+    @scene = scene
     wipe(@land_pen, width, height)
-    land.paint(@land_pen, tiles)
+    land.paint(@land_pen, scene)
   }
 
   wipe(@pen, width, height)
-  sea.paint(@pen, tiles, seconds)
+  sea.paint(@pen, scene.tiles, seconds)
   @copy_land()
+  lava.paint_stream(@pen, scene, seconds)
+  lava.paint_fumes(@pen, scene, seconds)
+  marks.paint(@pen, scene, seconds)
 }
 
 fn Painter.copy_land(self) {

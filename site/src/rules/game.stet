@@ -43,6 +43,11 @@ pub fn Game.obstacle(self, target: Int) -> Obstacle? {
   obstacle(@tiles, @flow, target, @lava_left())
 }
 
+// The tiles that the flow could run onto next.
+pub fn Game.openings(self) -> List<Int> {
+  List.filled_by(@tiles.size, index => index).filter(index => @obstacle(index) is none)
+}
+
 pub fn Game.can_harden(self) -> Bool { not @is_over() and reaches_sea(@tiles, @flow) }
 
 // Runs the flow onto one more tile. Returns false, and changes nothing, if it can't go there.

@@ -1,0 +1,41 @@
+// The game that's being played, and all that the player can do to it.
+import ./rules/flow { Obstacle }
+import ./rules/journal { Journal, Move }
+
+var journal = Journal { island: 1 }
+
+pub live game = @journal.replay()
+pub live can_undo = not @journal.moves.is_empty()
+
+// The tile under the pointer.
+pub var pointed: Int? = none
+
+// Why the lava wouldn't go where it was last sent.
+pub var refusal: Obstacle? = none
+
+pub fn point_at(index: Int?) { @pointed = index }
+
+pub fn lay(target: Int) {
+  if @game.is_over() { return }
+  @refusal = @game.obstacle(target)
+  if @refusal is none { make(:lay(target)) }
+}
+
+pub fn lift(target: Int) {
+  @refusal = none
+  @journal.lift(target)
+}
+
+pub fn harden() { make(:harden) }
+
+pub fn sleep_a_turn() { make(:sleep) }
+
+pub fn undo() {
+  @refusal = none
+  @journal.undo()
+}
+
+fn make(move: Move) {
+  @refusal = none
+  @journal.add([move])
+}

@@ -1,0 +1,97 @@
+import test_tabs { css }
+import ./player {
+  color_of, east, is_fiery, lava_left, open_game, pick, pixel_of, point, pour, words,
+}
+
+with test_tabs
+
+test "a flow is laid a tile at a time, and can harden only at the sea" {
+  tab = open_game()
+  expect lava_left(tab) == "8 of 8" and tab.is_disabled("Undo")
+  pick(tab, east[..3])
+  expect lava_left(tab) == "5 of 8" and tab.count(css(".gauge i.spent")) == 3
+  expect words(tab, ".advice") == "Keep going, down to the sea."
+  expect tab.is_disabled("Let it harden")
+  pick(tab, [(4, 0), (5, 0)])
+  expect lava_left(tab) == "2 of 8"
+  tab.double_click("Let it harden")
+  expect lava_left(tab) == "7 of 7"
+}
+
+test "embers show where lava can go, and lava shows where it's been laid" {
+  tab = open_game()
+  expect is_fiery(color_of(tab, 1, 0)) and not is_fiery(color_of(tab, 2, 0))
+  pick(tab, east)
+  expect is_fiery(color_of(tab, 2, 0))
+
+  // Water that's 2 deep has an ember on each side of its middle, and none on it.
+  expect color_of(tab, 5, 0, right: 0.115).g == 122 and color_of(tab, 5, 0).g != 122
+  expect color_of(tab, 4, -1).g == 122
+}
+
+test "one quick drag lays every tile that it crosses, and hovering lays none" {
+  tab = open_game()
+  point(tab, 0, 0)
+  tab.pointer_down()
+  point(tab, 4, 0)
+  tab.pointer_up()
+  expect lava_left(tab) == "4 of 8"
+  point(tab, 5, 0)
+  expect lava_left(tab) == "4 of 8"
+}
+
+test "each refusal says why, and takes no lava" {
+  tab = open_game()
+  pick(tab, [(3, 0)])
+  expect words(tab, ".advice") == "Lava has to get there from the vent. Follow the embers."
+  pick(tab, east + [(4, -1), (4, -2)])
+  expect words(tab, ".advice") == "Lava never runs uphill."
+  pick(tab, [(5, 0), (6, 0)])
+  expect words(tab, ".advice") == "There isn't enough lava left for that tile."
+  expect lava_left(tab) == "1 of 8"
+  pick(tab, [(3, 1)])
+  expect words(tab, ".advice") == "The lava can go no further. Let it harden."
+}
+
+test "a flow that runs out on land says so, and warns of the forest under it" {
+  tab = open_game()
+  pick(tab, [(1, 0), (0, 1), (-1, 1), (-1, 0), (0, -1), (1, -1), (2, 0), (1, 1)])
+  expect words(tab, ".advice")
+    == "This flow has stopped short of the sea. Undo, or sleep this turn."
+      + " This buries 2 tiles of old forest."
+  tab.click("Sleep")
+  expect lava_left(tab) == "7 of 7"
+}
+
+test "picking lava lifts it and what it feeds, but dragging from it starts a branch" {
+  tab = open_game()
+  pick(tab, east + [(3, 0)])
+  expect lava_left(tab) == "6 of 8"
+  point(tab, 2, 0)
+  tab.pointer_down()
+  point(tab, 2, 1)
+  point(tab, 2, 0)
+  tab.pointer_up()
+  expect lava_left(tab) == "5 of 8"
+}
+
+test "Undo goes back through a turn, and then through its tiles" {
+  tab = open_game()
+  pour(tab, east)
+  tab.click("Undo")
+  expect lava_left(tab) == "4 of 8" and tab.is_enabled("Let it harden")
+  tab.click("Undo")
+  expect lava_left(tab) == "5 of 8" and tab.is_disabled("Let it harden")
+}
+
+test "a finger lays lava, and a touch that's interrupted lifts nothing" {
+  tab = open_game()
+  (first, second) = (pixel_of(tab, 1, 0), pixel_of(tab, 2, 0))
+  tab.finger_down(css("canvas"), first.x, first.y)
+  tab.finger_move(css("canvas"), second.x, second.y)
+  tab.finger_up()
+  tab.finger_down(css("canvas"), first.x, first.y)
+  tab.cancel_touch()
+  point(tab, 3, 0)
+  expect lava_left(tab) == "6 of 8"
+}
