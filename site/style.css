@@ -25,6 +25,19 @@ h1, h2, h3, p { margin: 0 }
   background: radial-gradient(ellipse at 38% 44%, #14607f, #0c3a58 42%, var(--ocean) 80%);
 }
 
+.masthead, .panel { padding-inline: 1.25rem; border-inline-start: 1px solid var(--rule); background: var(--glass) }
+
+.masthead { grid-area: header; padding-block: 1rem 0.6rem }
+.masthead h1 { font: 600 1.7rem/1.2 var(--font-heading) }
+.masthead em { color: var(--leaf) }
+
+.panel { grid-area: panel; overflow-y: auto }
+.panel section { padding-block: 0.75rem; border-top: 1px solid var(--rule) }
+.panel header { display: flex; align-items: baseline; justify-content: space-between; gap: 0.7rem; margin-bottom: 0.3rem }
+.panel h2 { font: 600 1.1rem/1.3 var(--font-heading) }
+.panel small { color: var(--faint); font-size: 0.78rem }
+.panel :is(ol, ul) { margin: 0; padding: 0; list-style: none }
+
 @media (max-width: 56rem) {
   .game {
     grid-template: "header" "island" min(84vw, 75dvh) "controls" "panel" 1fr / minmax(0, 1fr);

@@ -1,9 +1,17 @@
 import ./controls { Controls }
+import ./scoreboard { Score, Timeline }
 import ./stage { Island }
 
 view Page() {
   <main class="game dark">
+    <header class="masthead">
+      <h1><em>"Green"</em>" After the Lava"</h1>
+    </header>
     <Island/>
     <Controls/>
+    <aside class="panel">
+      <Timeline/>
+      <Score/>
+    </aside>
   </main>
 }

@@ -1,11 +1,20 @@
 // The game that's being played, and all that the player can do to it.
 import ./rules/flow { Obstacle }
 import ./rules/journal { Journal, Move }
+import ./rules/tile { Tile }
+import ./rules/turn { after_turn }
 
 var journal = Journal { island: 1 }
 
 pub live game = @journal.replay()
 pub live can_undo = not @journal.moves.is_empty()
+
+// The island as it would be if the flow hardened now.
+pub live forecast: List<Tile>? = if @game.can_harden() {
+  after_turn(@game.tiles, @game.flow)
+} else {
+  none
+}
 
 // The tile under the pointer.
 pub var pointed: Int? = none

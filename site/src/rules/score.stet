@@ -3,10 +3,10 @@
 import ./tile { Tile, plants }
 
 pub table Prize | label: Str      | points: Int | rule: Str {
-  land          | "Land"          | 2           | "Each tile above the sea"
-  old_forest    | "Old forest"    | 5           | "Each tile still standing"
-  butterflies   | "Butterflies"   | 2           | "Where three stages of growth meet"
-  honeycreepers | "Honeycreepers" | 6           | "Where all four stages meet"
+  land          | "Land"          | 2           | "for each tile above the sea"
+  old_forest    | "Old forest"    | 5           | "for each tile still standing"
+  butterflies   | "Butterflies"   | 2           | "where three stages of growth meet"
+  honeycreepers | "Honeycreepers" | 6           | "where all four stages meet"
 }
 
 // How many of the four stages grow on this tile and the six around it.

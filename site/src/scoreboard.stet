@@ -1,0 +1,73 @@
+// How the game stands: the turns that are left, and what the island is worth.
+import icons { Icon }
+import ./play
+import ./rules/score { Prize }
+
+pub view Timeline() {
+  live turns_done = play.game.history.size
+  live supplies = play.game.supplies
+
+  <section class="timeline">
+    <header>
+      <h2>
+        if play.game.is_over() {
+          "The volcano is still"
+        } else {
+          "Turn {@turns_done + 1} of {@supplies.size}"
+        }
+      </h2>
+      if @supplies.get(@turns_done + 1) is some(next) { <small>"{next} lava next turn"</small> }
+    </header>
+    <ol aria-label="Lava in each turn">
+      for turn, supply in @supplies key turn {
+        <li
+          class.past={turn < @turns_done}
+          aria-current={turn == @turns_done}
+          style.height="{8 + supply * 2}px"
+        >
+          "{supply}"
+        </li>
+      }
+    </ol>
+  </section>
+}
+
+pub view Score() {
+  live total = score.total(play.game.tiles)
+
+  <section class="score">
+    <header>
+      <h2>"Score"</h2>
+      if play.forecast is some(tiles) {
+        <small class="forecast">"{score.total(tiles)} once it hardens"</small>
+      }
+      <strong class="total">"{@total}"</strong>
+    </header>
+    <ul>
+      for prize in Prize.all { <Row prize={prize}/> }
+    </ul>
+  </section>
+}
+
+view Row(prize: Prize) {
+  live count = score.count(play.game.tiles, prize)
+  live change = play.forecast.map(tiles => score.count(tiles, prize) - @count) else 0
+
+  <li class="prize-{prize.name}">
+    match prize {
+      :land => <Icon name={icons.mountain}/>
+      :old_forest => <Icon name={icons.trees}/>
+      :butterflies => <Icon name={icons.bug}/>
+      :honeycreepers => <Icon name={icons.bird}/>
+    }
+    <div>
+      <span class="tally">
+        "{prize.label} × {@count}"
+        if @change > 0 { <b class="gain">" +{@change}"</b> }
+        if @change < 0 { <b class="loss">" −{-@change}"</b> }
+      </span>
+      <small>"{prize.points} {prize.rule}"</small>
+    </div>
+    <span class="points">"{@count * prize.points}"</span>
+  </li>
+}
