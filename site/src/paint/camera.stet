@@ -23,6 +23,8 @@ pub fn on_ground(bearing: F64, distance: F64) -> Point {
   Point { x: distance * bearing.cos(), y: distance * bearing.sin() * tilt }
 }
 
+pub fn Point.new(x: F64, y: F64) -> Point { Point { x, y } }
+
 pub fn Point.moved(self, right: F64, down: F64) -> Point { Point { x: @x + right, y: @y + down } }
 
 pub fn Point.plus(self, offset: Point) -> Point { @moved(offset.x, offset.y) }

@@ -7,9 +7,15 @@ import ./lava
 import ./marks
 import ./scene { Scene }
 import ./sea
+import ./wildlife { Creature }
 
 // The land has thousands of strokes and seldom changes, so it's kept on a canvas of its own.
-pub type Painter { pen: Pen, land_pen: Pen, scene: Scene = Scene {} }
+pub type Painter {
+  pen: Pen,
+  land_pen: Pen,
+  scene: Scene = Scene {},
+  creatures: List<Creature> = [],
+}
 
 pub fn Painter.new(canvas: HTMLCanvasElement) -> Painter? {
   pen = try canvas.get_context("2d")
@@ -22,6 +28,7 @@ pub fn Painter.paint(edit self, scene: Scene, seconds: F64) {
   is_resized = (width, height) != (@pen.canvas.width, @pen.canvas.height)
   if is_resized or scene.tiles != @scene.tiles or scene.flow != @scene.flow {
     @scene = scene
+    @creatures = wildlife.census(scene.tiles)
     wipe(@land_pen, width, height)
     land.paint(@land_pen, scene)
   }
@@ -31,6 +38,7 @@ pub fn Painter.paint(edit self, scene: Scene, seconds: F64) {
   @copy_land()
   lava.paint_stream(@pen, scene, seconds)
   lava.paint_fumes(@pen, scene, seconds)
+  wildlife.paint(@pen, @creatures, seconds)
   marks.paint(@pen, scene, seconds)
 }
 

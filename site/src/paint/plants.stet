@@ -42,8 +42,6 @@ fn paint_one(pen: Pen, cover: Cover, luck: F64) {
   }
 }
 
-fn at(x: F64, y: F64) -> Point { Point { x, y } }
-
 fn paint_ropes(pen: Pen, luck: F64) {
   for radius in [0.05, 0.09, 0.13] {
     pen.begin_path()
@@ -54,15 +52,15 @@ fn paint_ropes(pen: Pen, luck: F64) {
 
 fn paint_lichen(pen: Pen, luck: F64) {
   color = if luck < 0.3 { "#e3a94c" } else if luck < 0.7 { "#e4ebc8" } else { "#8a9a78" }
-  blob(pen, at(0.0, 0.0), 0.06, color, squash: 0.7)
-  blob(pen, at(0.05, 0.025), 0.04, color, squash: 0.7)
-  blob(pen, at(-0.07, 0.04), 0.02, color, squash: 0.7)
+  blob(pen, Point(0.0, 0.0), 0.06, color, squash: 0.7)
+  blob(pen, Point(0.05, 0.025), 0.04, color, squash: 0.7)
+  blob(pen, Point(-0.07, 0.04), 0.02, color, squash: 0.7)
 }
 
 fn paint_fern(pen: Pen, luck: F64) {
   for frond in [-2.0, 2.0, -1.0, 1.0, 0.0] {
     lean = frond * 0.62 + (luck - 0.5) * 0.4
-    tip = at(0.15 * lean.sin(), -0.16 * lean.cos())
+    tip = Point(0.15 * lean.sin(), -0.16 * lean.cos())
     pen.begin_path()
     pen.move_to(0, 0.03)
     pen.quadratic_curve_to(tip.x * 0.35, tip.y - 0.03, tip.x, tip.y + 0.02)
@@ -72,30 +70,30 @@ fn paint_fern(pen: Pen, luck: F64) {
 }
 
 fn paint_shrub(pen: Pen, luck: F64) {
-  blob(pen, at(0.04, 0.05), 0.15, "#10301a44", squash: 0.45)
-  blob(pen, at(0.06, -0.01), 0.08, "#2a6a32")
-  blob(pen, at(-0.06, -0.01), 0.08, "#3b8a3a")
-  blob(pen, at(0.0, -0.06), 0.09, "#6cb84a")
-  blob(pen, at(-0.025, -0.085), 0.05, "#93d160")
-  for berry in [at(-0.08, 0.0), at(0.04, -0.07 * luck), at(0.09, 0.01)] {
+  blob(pen, Point(0.04, 0.05), 0.15, "#10301a44", squash: 0.45)
+  blob(pen, Point(0.06, -0.01), 0.08, "#2a6a32")
+  blob(pen, Point(-0.06, -0.01), 0.08, "#3b8a3a")
+  blob(pen, Point(0.0, -0.06), 0.09, "#6cb84a")
+  blob(pen, Point(-0.025, -0.085), 0.05, "#93d160")
+  for berry in [Point(-0.08, 0.0), Point(0.04, -0.07 * luck), Point(0.09, 0.01)] {
     blob(pen, berry, 0.016, "#ffd95e")
   }
 }
 
 fn paint_tree(pen: Pen, luck: F64) {
   hue = 135.0 + luck * 20.0
-  blob(pen, at(0.07, 0.08), 0.16, "#06201455", squash: 0.45)
-  brush.line(pen, [at(0.0, 0.08), at(0.0, -0.1)], 0.04, "#6b4a34")
-  blob(pen, at(0.0, -0.17), 0.14, "hsl({hue} 55% 27%)", squash: 1.3)
-  blob(pen, at(-0.025, -0.2), 0.11, "hsl({hue} 52% 38%)", squash: 1.3)
-  blob(pen, at(-0.05, -0.25), 0.055, "hsl({hue - 12.0} 52% 50%)", squash: 1.3)
+  blob(pen, Point(0.07, 0.08), 0.16, "#06201455", squash: 0.45)
+  brush.line(pen, [Point(0.0, 0.08), Point(0.0, -0.1)], 0.04, "#6b4a34")
+  blob(pen, Point(0.0, -0.17), 0.14, "hsl({hue} 55% 27%)", squash: 1.3)
+  blob(pen, Point(-0.025, -0.2), 0.11, "hsl({hue} 52% 38%)", squash: 1.3)
+  blob(pen, Point(-0.05, -0.25), 0.055, "hsl({hue - 12.0} 52% 50%)", squash: 1.3)
 }
 
 fn paint_old_tree(pen: Pen, luck: F64) {
   hue = 160.0 + luck * 14.0
-  blob(pen, at(0.07, 0.1), 0.2, "#02141066", squash: 0.45)
-  brush.line(pen, [at(0.0, 0.1), at(0.02, -0.03), at(-0.02, -0.18)], 0.06, "#5a4030")
-  for crown in [at(0.0, -0.31), at(0.13, -0.2), at(-0.12, -0.19)] {
+  blob(pen, Point(0.07, 0.1), 0.2, "#02141066", squash: 0.45)
+  brush.line(pen, [Point(0.0, 0.1), Point(0.02, -0.03), Point(-0.02, -0.18)], 0.06, "#5a4030")
+  for crown in [Point(0.0, -0.31), Point(0.13, -0.2), Point(-0.12, -0.19)] {
     blob(pen, crown, 0.16, "hsl({hue} 65% 19%)", squash: 0.8)
     blob(pen, crown.moved(-0.02, -0.03), 0.125, "hsl({hue} 58% 29%)", squash: 0.75)
     blob(pen, crown.moved(-0.06, -0.05), 0.021, "#ff5a5f")
