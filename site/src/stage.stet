@@ -15,6 +15,7 @@ live openings = play.game.openings()
 
 live scene = Scene {
   tiles: play.game.tiles,
+  turns_done: play.game.history.size,
   flow: play.game.flow,
   openings: @openings,
   pointed: play.pointed,
@@ -74,7 +75,8 @@ fn animate(canvas: HTMLCanvasElement) {
   var artist = Painter(canvas) else return
   loop {
     now = await Window.next_frame()
-    artist.paint(@scene, now / 1000.0)
+    is_still = Window.matches_media("(prefers-reduced-motion: reduce)")
+    artist.paint(@scene, if is_still { none } else { now / 1000.0 })
   }
 }
 

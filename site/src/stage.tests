@@ -1,4 +1,4 @@
-import test_tabs { css }
+import test_tabs { css, wait }
 import ./player {
   color_of, east, is_fiery, lava_left, open_game, pick, pixel_of, point, pour, words,
 }
@@ -94,4 +94,35 @@ test "a finger lays lava, and a touch that's interrupted lifts nothing" {
   tab.cancel_touch()
   point(tab, 3, 0)
   expect lava_left(tab) == "6 of 8"
+}
+
+test "the sea turns to glowing rock, which goes dark, then pale with lichen, then green" {
+  tab = open_game()
+  sea = color_of(tab, 4, 0, right: 0.44)
+  expect sea.b > sea.r + 100
+
+  pour(tab, east)
+  glow = color_of(tab, 4, 0, right: 0.44)
+  expect glow.r > glow.b + 60
+  wait(3s)
+  rock = color_of(tab, 4, 0, right: 0.44)
+  expect rock.a == 255 and max(rock.r, max(rock.g, rock.b)) < 90
+
+  tab.click("Sleep")
+  wait(3s)
+  lichen = color_of(tab, 4, 0, right: 0.44)
+  expect lichen.r >= lichen.g > 150
+
+  tab.click("Sleep")
+  tab.click("Sleep")
+  wait(3s)
+  ferns = color_of(tab, 4, 0, right: 0.44)
+  expect ferns.g > ferns.r + 25 and ferns.g > ferns.b + 70
+}
+
+test "with reduced motion, a turn shows at once" {
+  tab = open_game()
+  tab.set_reduced_motion(true)
+  pour(tab, east)
+  expect color_of(tab, 4, 0, right: 0.44).r < 90
 }

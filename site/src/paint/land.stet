@@ -4,6 +4,7 @@ import ../rules/tile { Cover, Tile }
 import ./brush { Pen, noise }
 import ./camera { Point, corners, foot, top }
 import ./lava
+import ./passage { Passage }
 import ./plants
 import ./scene { Scene }
 
@@ -18,20 +19,40 @@ table ground_tone(cover: Cover) -> (Int, Int, F64) {
   :old_forest => (168, 60, 16.0)
 }
 
-pub fn paint(pen: Pen, scene: Scene) {
+pub fn paint(pen: Pen, scene: Scene, passage: Passage?) {
   for index, tile in scene.tiles {
     is_molten = scene.flow.has(index)
     if tile.is_sea() and not is_molten { continue }
     paint_cliffs(pen, tile)
-    paint_ground(pen, tile)
     if tile.is_vent() {
+      paint_ground(pen, tile)
       paint_cone(pen, tile)
     } else if is_molten {
       lava.paint_pool(pen, tile)
+    } else if passage is some(moment) {
+      paint_changing(pen, index, tile, moment)
     } else {
-      plants.paint(pen, tile.cover, tile.place, top(tile), 1.0)
+      paint_cover(pen, tile, 1.0)
     }
   }
+}
+
+fn paint_changing(pen: Pen, index: Int, tile: Tile, passage: Passage) {
+  growth = passage.growth(index)
+  if growth < 1.0 { paint_cover(pen, passage.before[index], 1.0 - growth) }
+  pen.global_alpha = growth
+  paint_cover(pen, tile, growth)
+  if tile.age == 0 {
+    pen.global_alpha = passage.heat()
+    lava.paint_pool(pen, tile)
+  }
+
+  pen.global_alpha = 1
+}
+
+fn paint_cover(pen: Pen, tile: Tile, size: F64) {
+  paint_ground(pen, tile)
+  plants.paint(pen, tile.cover, tile.place, top(tile), size)
 }
 
 // The sun is in the west. A line marks each step of height, so that heights can be counted.

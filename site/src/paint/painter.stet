@@ -5,6 +5,7 @@ import ./camera { Camera }
 import ./land
 import ./lava
 import ./marks
+import ./passage { Passage }
 import ./scene { Scene }
 import ./sea
 import ./wildlife { Creature }
@@ -15,6 +16,7 @@ pub type Painter {
   land_pen: Pen,
   scene: Scene = Scene {},
   creatures: List<Creature> = [],
+  passage: Passage? = none,
 }
 
 pub fn Painter.new(canvas: HTMLCanvasElement) -> Painter? {
@@ -22,24 +24,40 @@ pub fn Painter.new(canvas: HTMLCanvasElement) -> Painter? {
   Painter { pen, land_pen: try document.create_element("canvas").get_context("2d") }
 }
 
-pub fn Painter.paint(edit self, scene: Scene, seconds: F64) {
+// Paints one frame. With no time, for someone who prefers less motion, the picture is a still.
+pub fn Painter.paint(edit self, scene: Scene, time: F64?) {
   width = pixels(@pen.canvas.client_width)
   height = pixels(@pen.canvas.client_height)
   is_resized = (width, height) != (@pen.canvas.width, @pen.canvas.height)
-  if is_resized or scene.tiles != @scene.tiles or scene.flow != @scene.flow {
-    @scene = scene
-    @creatures = wildlife.census(scene.tiles)
+  if is_resized or @passage is not none or not scene.has_same_land(@scene) {
+    @follow(scene, time)
     wipe(@land_pen, width, height)
-    land.paint(@land_pen, scene)
+    land.paint(@land_pen, scene, @passage)
   }
 
+  seconds = time else 0.0
   wipe(@pen, width, height)
   sea.paint(@pen, scene.tiles, seconds)
   @copy_land()
   lava.paint_stream(@pen, scene, seconds)
   lava.paint_fumes(@pen, scene, seconds)
   wildlife.paint(@pen, @creatures, seconds)
+  if @passage is some(passage) { passage.paint_seeds(@pen) }
   marks.paint(@pen, scene, seconds)
+}
+
+fn Painter.follow(edit self, scene: Scene, time: F64?) {
+  @passage = @next_passage(scene, time)
+  if scene.tiles != @scene.tiles { @creatures = wildlife.census(scene.tiles) }
+  @scene = scene
+}
+
+// Only a step of one turn forward is played out. Any other change, such as Undo, shows at once.
+fn Painter.next_passage(self, scene: Scene, time: F64?) -> Passage? {
+  seconds = try time
+  if scene.tiles == @scene.tiles { return (try @passage).at(seconds) }
+  if @scene.tiles.is_empty() or scene.turns_done != @scene.turns_done + 1 { return none }
+  Passage(@scene.tiles, scene.tiles, seconds)
 }
 
 fn Painter.copy_land(self) {

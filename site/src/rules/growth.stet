@@ -8,6 +8,11 @@ pub fn is_parent(tile: Tile, plant: Cover, place: Hex) -> Bool {
   tile.cover.stage >= plant.stage and tile.place.distance(place) <= plant.range
 }
 
+// The nearest tile that has this plant, whether or not it's in range.
+pub fn nearest_source(tiles: [Tile], plant: Cover, place: Hex) -> Tile? {
+  tiles.filter(tile => tile.cover.stage >= plant.stage).min_by(tile => tile.place.distance(place))
+}
+
 // The plant that this tile is waiting for. Nothing grows in the sea or in the crater.
 pub fn next_plant(tile: Tile) -> Cover? {
   if tile.is_sea() or tile.is_vent() { return none }
