@@ -1,4 +1,5 @@
 import ./controls { Controls }
+import ./guide { FieldNotes, Plants }
 import ./scoreboard { Score, Timeline }
 import ./stage { Island }
 
@@ -12,6 +13,8 @@ view Page() {
     <aside class="panel">
       <Timeline/>
       <Score/>
+      <Plants/>
+      <FieldNotes/>
     </aside>
   </main>
 }

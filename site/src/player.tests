@@ -19,13 +19,13 @@ pub fn open_game() -> BrowserTab {
 // Where a tile is on the canvas, or a spot that's `right` of its middle, in tile widths.
 pub fn pixel_of(tab: BrowserTab, q: Int, r: Int, right: F64 = 0.0) -> Point {
   tile = first_tiles.first_where(tile => tile.place == Hex { q, r }) else panic("no such tile")
-  box = tab.bounding_box(css("canvas"))
+  box = tab.bounding_box(css("#island"))
   Camera { width: box.width, height: box.height }.to_pixels(camera.top(tile).moved(right, 0.0))
 }
 
 pub fn point(tab: BrowserTab, q: Int, r: Int, right: F64 = 0.0) {
   pixel = pixel_of(tab, q, r, right)
-  tab.point_at(css("canvas"), pixel.x, pixel.y)
+  tab.point_at(css("#island"), pixel.x, pixel.y)
 }
 
 pub fn pick(tab: BrowserTab, places: [(Int, Int)]) {
@@ -48,7 +48,7 @@ pub fn lava_left(tab: BrowserTab) -> Text { words(tab, ".gauge").replace(" lava 
 pub fn color_of(tab: BrowserTab, q: Int, r: Int, right: F64 = 0.0) -> TestColor {
   wait(300ms)
   pixel = pixel_of(tab, q, r, right)
-  tab.color_at(css("canvas"), pixel.x, pixel.y)
+  tab.color_at(css("#island"), pixel.x, pixel.y)
 }
 
 pub fn is_fiery(color: TestColor) -> Bool { color.r > 220 and color.r > color.b + 50 }

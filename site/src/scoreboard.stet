@@ -57,7 +57,7 @@ view Row(prize: Prize) {
     match prize {
       :land => <Icon name={icons.mountain}/>
       :old_forest => <Icon name={icons.trees}/>
-      :butterflies => <Icon name={icons.bug}/>
+      :butterflies => <Butterfly/>
       :honeycreepers => <Icon name={icons.bird}/>
     }
     <div>
@@ -70,4 +70,19 @@ view Row(prize: Prize) {
     </div>
     <span class="points">"{@count * prize.points}"</span>
   </li>
+}
+
+// The icons have no butterfly, so this one is drawn in their style.
+view Butterfly() {
+  <svg
+    viewBox="0 0 24 24"
+    width="24"
+    height="24"
+    fill="none"
+    stroke="currentColor"
+    stroke-width="1.5"
+    aria-hidden="true"
+  >
+    <path d="M12 7v12M12 12C9 2 1 3 3 10q1 3 6 3c-7 2-2 12 3 2c5 10 10 0 3-2q5 0 6-3C23 3 15 2 12 12"/>
+  </svg>
 }

@@ -82,6 +82,7 @@ fn animate(canvas: HTMLCanvasElement) {
 
 pub view Island() {
   <canvas
+    id="island"
     role="img"
     aria-label="The island"
     class.can-pour={play.pointed is some(index) and @openings.has(index)}

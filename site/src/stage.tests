@@ -87,10 +87,10 @@ test "Undo goes back through a turn, and then through its tiles" {
 test "a finger lays lava, and a touch that's interrupted lifts nothing" {
   tab = open_game()
   (first, second) = (pixel_of(tab, 1, 0), pixel_of(tab, 2, 0))
-  tab.finger_down(css("canvas"), first.x, first.y)
-  tab.finger_move(css("canvas"), second.x, second.y)
+  tab.finger_down(css("#island"), first.x, first.y)
+  tab.finger_move(css("#island"), second.x, second.y)
   tab.finger_up()
-  tab.finger_down(css("canvas"), first.x, first.y)
+  tab.finger_down(css("#island"), first.x, first.y)
   tab.cancel_touch()
   point(tab, 3, 0)
   expect lava_left(tab) == "6 of 8"

@@ -1,5 +1,6 @@
 // The land, as columns of basalt.
 import browser
+import ../rules/hex
 import ../rules/tile { Cover, Tile }
 import ./brush { Pen, noise }
 import ./camera { Point, corners, foot, top }
@@ -35,6 +36,13 @@ pub fn paint(pen: Pen, scene: Scene, passage: Passage?) {
       paint_cover(pen, tile, 1.0)
     }
   }
+}
+
+// One tile by itself, for the field guide.
+pub fn paint_specimen(pen: Pen, cover: Cover) {
+  tile = Tile { place: hex.center, elevation: 1, cover }
+  paint_cliffs(pen, tile)
+  paint_cover(pen, tile, 1.0)
 }
 
 fn paint_changing(pen: Pen, index: Int, tile: Tile, passage: Passage) {

@@ -11,8 +11,18 @@ fn buried(tile: Tile) -> Tile {
 
 fn aged(tile: Tile) -> Tile { Tile { ..tile, age: tile.age + 1 } }
 
+// The tiles that this flow spares, and which can still be parents.
+pub fn survivors(tiles: [Tile], flow: [Int]) -> List<Tile> {
+  var spared = List<Tile>()
+  for index, tile in tiles {
+    if not flow.has(index) { spared.push(tile) }
+  }
+
+  spared
+}
+
 // The island once the flow has cooled, and before anything has grown.
-pub fn cooled(tiles: [Tile], flow: [Int]) -> List<Tile> {
+fn cooled(tiles: [Tile], flow: [Int]) -> List<Tile> {
   List.filled_by(tiles.size, i => if flow.has(i) { buried(tiles[i]) } else { aged(tiles[i]) })
 }
 

@@ -1,0 +1,47 @@
+// The field guide: what each plant needs, and notes on the tile that's pointed at.
+import browser
+import ./notes
+import ./paint/land
+import ./play
+import ./rules/tile { Cover, plants }
+
+pub view Plants() {
+  <section class="plants">
+    <header><h2>"What grows back"</h2></header>
+    <ol>
+      for plant in plants { <li><Plant plant={plant}/></li> }
+    </ol>
+  </section>
+}
+
+view Plant(plant: Cover) {
+  <canvas
+    width="120"
+    height="128"
+    aria-hidden="true"
+    on.mount={paint_specimen(element, plant)}
+  ></canvas>
+  <b>{plant.label}</b>
+  <small>"age {plant.min_age}+"</small>
+  <small>"range {plant.range}"</small>
+}
+
+fn paint_specimen(canvas: HTMLCanvasElement, plant: Cover) {
+  pen = canvas.get_context("2d") else return
+  pen.set_transform(112, 0, 0, 112, 60, 75)
+  pen.line_cap = :round
+  land.paint_specimen(pen, plant)
+}
+
+pub view FieldNotes() {
+  <section class="notes" aria-live="polite">
+    if play.pointed is some(index) {
+      note = notes.describe(play.game.tiles, play.game.flow, index)
+      <header><h2>{note.title}</h2><small>{note.facts}</small></header>
+      <p>{note.outlook}</p>
+    } else {
+      <header><h2>"Field notes"</h2></header>
+      <p>"Point at any tile to see its height, its age and what it's waiting for."</p>
+    }
+  </section>
+}

@@ -1,0 +1,32 @@
+import test_tabs { BrowserTab }
+import ./player { east, open_game, pick, point, words }
+
+with test_tabs
+
+fn notes_on(tab: BrowserTab, q: Int, r: Int) -> Text {
+  point(tab, q, r)
+  words(tab, ".notes h2, .notes small, .notes p")
+}
+
+test "the notes follow a tile from sea to lava to lichen" {
+  tab = open_game()
+  expect notes_on(tab, 6, 0) == "Deep water | Depth 3 | It takes 3 lava to make land here."
+  expect notes_on(tab, 4, 0) == "Shallows | Depth 1 | It takes 1 lava to make land here."
+  pick(tab, east)
+  expect notes_on(tab, 4, 0) == "Lava | Height 0 | It will harden into bare rock, one step higher."
+  tab.click("Let it harden")
+  expect notes_on(tab, 4, 0) == "Bare rock | Height 1 · 0 turns old | Lichen will arrive in 1 turn."
+  tab.click("Sleep")
+  expect notes_on(tab, 4, 0)
+    == "Lichen | Height 1 · 1 turn old | The rock will be ready for ferns in 2 turns."
+}
+
+test "the notes name a tile's wildlife, and the guide gives each plant's needs" {
+  tab = open_game()
+  expect notes_on(tab, -1, 1)
+    == "Shrubs | Height 4 · 6 turns old"
+      + " | The rock will be ready for trees in 3 turns. Honeycreepers live here."
+  expect words(tab, ".plants b, .plants small")
+    == "Lichen | age 1+ | range 4 | Ferns | age 3+ | range 3"
+      + " | Shrubs | age 6+ | range 2 | Trees | age 9+ | range 1"
+}
