@@ -1,5 +1,6 @@
 import ./controls { Controls }
 import ./guide { FieldNotes, Plants }
+import ./lens
 import ./scoreboard { Score, Timeline }
 import ./stage { Island }
 
@@ -10,6 +11,7 @@ view Page() {
     </header>
     <Island/>
     <Controls/>
+    <lens.Picker/>
     <aside class="panel">
       <Timeline/>
       <Score/>

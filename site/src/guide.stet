@@ -1,5 +1,6 @@
 // The field guide: what each plant needs, and notes on the tile that's pointed at.
 import browser
+import ./lens
 import ./notes
 import ./paint/land
 import ./play
@@ -7,9 +8,21 @@ import ./rules/tile { Cover, plants }
 
 pub view Plants() {
   <section class="plants">
-    <header><h2>"What grows back"</h2></header>
+    <header><h2>"What grows back"</h2><small>"Pick one to see its range"</small></header>
     <ol>
-      for plant in plants { <li><Plant plant={plant}/></li> }
+      for plant in plants {
+        <li>
+          <lens.Choice
+            lens={:reach(plant)}
+            class="plain plant"
+            aria-label="Show the range of {plant.name}"
+          >
+            <Plant plant={plant}/>
+          </lens.Choice>
+          <small>"age {plant.min_age}+"</small>
+          <small>"range {plant.range}"</small>
+        </li>
+      }
     </ol>
   </section>
 }
@@ -22,8 +35,6 @@ view Plant(plant: Cover) {
     on.mount={paint_specimen(element, plant)}
   ></canvas>
   <b>{plant.label}</b>
-  <small>"age {plant.min_age}+"</small>
-  <small>"range {plant.range}"</small>
 }
 
 fn paint_specimen(canvas: HTMLCanvasElement, plant: Cover) {

@@ -26,7 +26,7 @@ test "the notes name a tile's wildlife, and the guide gives each plant's needs" 
   expect notes_on(tab, -1, 1)
     == "Shrubs | Height 4 · 6 turns old"
       + " | The rock will be ready for trees in 3 turns. Honeycreepers live here."
-  expect words(tab, ".plants b, .plants small")
+  expect words(tab, ".plants b, .plants li small")
     == "Lichen | age 1+ | range 4 | Ferns | age 3+ | range 3"
       + " | Shrubs | age 6+ | range 2 | Trees | age 9+ | range 1"
 }

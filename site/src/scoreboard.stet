@@ -76,8 +76,8 @@ view Row(prize: Prize) {
 view Butterfly() {
   <svg
     viewBox="0 0 24 24"
-    width="24"
-    height="24"
+    width="22"
+    height="22"
     fill="none"
     stroke="currentColor"
     stroke-width="1.5"

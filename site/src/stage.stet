@@ -1,5 +1,6 @@
 // The canvas, and what the pointer does on it.
 import browser
+import ./lens
 import ./paint/camera { Camera, Point }
 import ./paint/painter { Painter }
 import ./paint/scene { Scene }
@@ -14,6 +15,7 @@ var stroke: Stroke? = none
 live openings = play.game.openings()
 
 live scene = Scene {
+  lens: lens.chosen,
   tiles: play.game.tiles,
   turns_done: play.game.history.size,
   flow: play.game.flow,

@@ -2,9 +2,11 @@
 import browser
 import ../rules/hex
 import ../rules/tile { Cover, Tile }
+import ../rules/turn
 import ./brush { Pen, noise }
 import ./camera { Point, corners, foot, top }
 import ./lava
+import ./lenses
 import ./passage { Passage }
 import ./plants
 import ./scene { Scene }
@@ -21,20 +23,27 @@ table ground_tone(cover: Cover) -> (Int, Int, F64) {
 }
 
 pub fn paint(pen: Pen, scene: Scene, passage: Passage?) {
+  survivors = turn.survivors(scene.tiles, scene.flow)
   for index, tile in scene.tiles {
-    is_molten = scene.flow.has(index)
-    if tile.is_sea() and not is_molten { continue }
-    paint_cliffs(pen, tile)
-    if tile.is_vent() {
-      paint_ground(pen, tile)
-      paint_cone(pen, tile)
-    } else if is_molten {
-      lava.paint_pool(pen, tile)
-    } else if passage is some(moment) {
-      paint_changing(pen, index, tile, moment)
-    } else {
-      paint_cover(pen, tile, 1.0)
-    }
+    if tile.is_land() or scene.flow.has(index) { paint_column(pen, scene, index, passage) }
+    if scene.lens is :reach(plant) { lenses.paint_reach(pen, survivors, plant, tile) }
+  }
+}
+
+fn paint_column(pen: Pen, scene: Scene, index: Int, passage: Passage?) {
+  tile = scene.tiles[index]
+  paint_cliffs(pen, tile)
+  if tile.is_vent() {
+    paint_ground(pen, tile)
+    paint_cone(pen, tile)
+  } else if scene.flow.has(index) {
+    lava.paint_pool(pen, tile)
+  } else if scene.lens.is_chart() {
+    lenses.paint_tint(pen, scene.lens, tile)
+  } else if passage is some(moment) {
+    paint_changing(pen, index, tile, moment)
+  } else {
+    paint_cover(pen, tile, 1.0)
   }
 }
 

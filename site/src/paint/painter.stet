@@ -4,6 +4,7 @@ import ./brush { Pen }
 import ./camera { Camera }
 import ./land
 import ./lava
+import ./lenses
 import ./marks
 import ./passage { Passage }
 import ./scene { Scene }
@@ -41,7 +42,12 @@ pub fn Painter.paint(edit self, scene: Scene, time: F64?) {
   @copy_land()
   lava.paint_stream(@pen, scene, seconds)
   lava.paint_fumes(@pen, scene, seconds)
-  wildlife.paint(@pen, @creatures, seconds)
+  if scene.lens.is_chart() {
+    lenses.paint_numbers(@pen, scene)
+  } else {
+    wildlife.paint(@pen, @creatures, seconds)
+  }
+
   if @passage is some(passage) { passage.paint_seeds(@pen) }
   marks.paint(@pen, scene, seconds)
 }

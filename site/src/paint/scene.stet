@@ -1,7 +1,13 @@
 // All that the picture shows.
-import ../rules/tile { Tile }
+import ../rules/tile { Cover, Tile }
+
+pub type Lens = nature | heights | ages | reach(Cover)
+
+// A chart shows a number on each tile, in place of what lives there.
+pub fn Lens.is_chart(self) -> Bool { self is :heights | :ages }
 
 pub data Scene {
+  lens: Lens = :nature,
   tiles: List<Tile> = [],
   turns_done: Int = 0,
   // The molten tiles, and those that the lava could run onto next.
@@ -11,5 +17,5 @@ pub data Scene {
 }
 
 pub fn Scene.has_same_land(self, other: Scene) -> Bool {
-  @tiles == other.tiles and @flow == other.flow
+  @tiles == other.tiles and @flow == other.flow and @lens == other.lens
 }

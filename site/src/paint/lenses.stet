@@ -1,0 +1,59 @@
+// The other ways to look at the island: by height, by age, or by how far a plant's seeds reach.
+import browser
+import ../rules/growth
+import ../rules/tile { Cover, Tile }
+import ./brush { Pen }
+import ./camera { top }
+import ./scene { Lens, Scene }
+
+// A tile's top on a chart. Old forest keeps a green rim, so that it isn't burned by mistake.
+pub fn paint_tint(pen: Pen, lens: Lens, tile: Tile) {
+  (hue, lightness) = if lens == :heights {
+    (62 - tile.height() * 13, 92 - tile.height() * 8)
+  } else {
+    (12 + min(tile.age, 14) * 10, 70 - min(tile.age, 24) * 2)
+  }
+
+  is_forest = tile.cover == :old_forest
+  brush.hexagon(
+    pen,
+    top(tile),
+    1.0,
+    if is_forest { "#12604c" } else { "hsl({hue} 45% {lightness - 12}%)" },
+  )
+  brush.hexagon(pen, top(tile), if is_forest { 0.7 } else { 0.95 }, "hsl({hue} 55% {lightness}%)")
+}
+
+pub fn paint_numbers(pen: Pen, scene: Scene) {
+  for tile in scene.tiles {
+    if tile.is_sea() { continue }
+    paint_number(pen, tile, if scene.lens == :heights { tile.height() } else { tile.age })
+  }
+}
+
+fn paint_number(pen: Pen, tile: Tile, number: Int) {
+  pen.save()
+  pen.translate(top(tile).x, top(tile).y)
+
+  // A browser won't use a font that's less than a pixel high, as this is in the picture's units.
+  pen.scale(0.01, 0.01)
+  pen.font = "700 32px system-ui, sans-serif"
+  pen.text_align = :center
+  pen.line_width = 8
+  pen.stroke_style = "#10202c"
+  pen.stroke_text("{number}", 0, 4)
+  pen.fill_style = "#ffffff"
+  pen.fill_text("{number}", 0, 4)
+  pen.restore()
+}
+
+// Outlines a tile that one of these parents could seed, and darkens any other.
+pub fn paint_reach(pen: Pen, parents: [Tile], plant: Cover, tile: Tile) {
+  if parents.any(parent => growth.is_parent(parent, plant, tile.place)) {
+    pen.begin_path()
+    brush.trace_hexagon(pen, top(tile), 0.92)
+    brush.stroke(pen, 0.02, "#f1ffb899")
+  } else {
+    brush.hexagon(pen, top(tile), 1.0, "#04101caa")
+  }
+}
