@@ -30,6 +30,11 @@ h1, h2, h3, p { margin: 0 }
 .masthead { grid-area: header; padding-block: 1rem 0.6rem }
 .masthead h1 { font: 600 1.7rem/1.2 var(--font-heading) }
 .masthead em { color: var(--leaf) }
+.tools { display: flex; align-items: center; margin-inline-end: -0.5rem }
+.island-number { flex: 1; color: var(--faint); font-size: 0.88rem }
+
+dialog { background: #0b2538 }
+dialog h2 { font: 600 1.5rem/1.2 var(--font-heading) }
 
 .panel { grid-area: panel; overflow-y: auto }
 .panel section { padding-block: 0.75rem; border-top: 1px solid var(--rule) }

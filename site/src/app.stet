@@ -1,6 +1,8 @@
 import ./controls { Controls }
 import ./guide { FieldNotes, Plants }
+import ./islands
 import ./lens
+import ./play
 import ./scoreboard { Score, Timeline }
 import ./stage { Island }
 
@@ -8,6 +10,10 @@ view Page() {
   <main class="game dark">
     <header class="masthead">
       <h1><em>"Green"</em>" After the Lava"</h1>
+      <div class="tools">
+        <span class="island-number">"Island {play.island}"</span>
+        <button class="ghost small" on.click={islands.open()}>"New island"</button>
+      </div>
     </header>
     <Island/>
     <Controls/>
@@ -18,5 +24,6 @@ view Page() {
       <Plants/>
       <FieldNotes/>
     </aside>
+    <islands.Chooser/>
   </main>
 }

@@ -1,13 +1,15 @@
 // The game that's being played, and all that the player can do to it.
+import storage
 import ./rules/flow { Obstacle }
 import ./rules/journal { Journal, Move }
 import ./rules/tile { Tile }
 import ./rules/turn { after_turn }
 
-var journal = Journal { island: 1 }
+live saved = storage.slot("journal", Journal { island: 1 })
 
-pub live game = @journal.replay()
-pub live can_undo = not @journal.moves.is_empty()
+pub live island = @saved.value.island
+pub live game = @saved.value.replay()
+pub live can_undo = not @saved.value.moves.is_empty()
 
 // The island as it would be if the flow hardened now.
 pub live forecast: List<Tile>? = if @game.can_harden() {
@@ -24,6 +26,11 @@ pub var refusal: Obstacle? = none
 
 pub fn point_at(index: Int?) { @pointed = index }
 
+pub fn begin(number: Int) {
+  @refusal = none
+  @saved.set(Journal { island: number })
+}
+
 pub fn lay(target: Int) {
   if @game.is_over() { return }
   @refusal = @game.obstacle(target)
@@ -32,7 +39,7 @@ pub fn lay(target: Int) {
 
 pub fn lift(target: Int) {
   @refusal = none
-  @journal.lift(target)
+  @saved.change(it => it.lift(target))
 }
 
 pub fn harden() { make(:harden) }
@@ -41,10 +48,10 @@ pub fn sleep_a_turn() { make(:sleep) }
 
 pub fn undo() {
   @refusal = none
-  @journal.undo()
+  @saved.change(it => it.undo())
 }
 
 fn make(move: Move) {
   @refusal = none
-  @journal.add([move])
+  @saved.change(it => it.add([move]))
 }

@@ -1,0 +1,61 @@
+import test_tabs
+import ./player { east, lava_left, open_game, pick, pour, words }
+
+with test_tabs
+
+test "a reload keeps the game, its half-laid flow and its Undo" {
+  tab = open_game()
+  pour(tab, east)
+  pick(tab, [(-1, 0)])
+  tab.reload()
+  expect lava_left(tab) == "6 of 7" and words(tab, ".prize-land .tally") == "Land × 41"
+  tab.click("Undo")
+  tab.click("Undo")
+  expect lava_left(tab) == "4 of 8"
+}
+
+test "two tabs play one game" {
+  (first, second) = (open_game(), open_game())
+  pick(first, east[..2])
+  pick(second, east[2..])
+  first.click("Let it harden")
+  expect words(second, ".prize-land .tally") == "Land × 41"
+}
+
+test "a move that crosses another tab's is added to it" {
+  tab = open_game()
+  tab.store(:local, "journal", `{"island":1,"moves":["sleep"]}`, is_heard: false)
+  pick(tab, [(1, 0)])
+  expect lava_left(tab) == "6 of 7"
+}
+
+test "a doctored or damaged save gains nothing" {
+  tab = open_game()
+  tab.store(:local, "journal", each(`{"island":1,"moves":[{"lay":0},{"lay":999},"harden"]}`, "]["))
+  tab.reload()
+  expect lava_left(tab) == "8 of 8" and words(tab, ".prize-land .tally") == "Land × 40"
+}
+
+test "a new island warns first, needs a number, and starts afresh" {
+  tab = open_game()
+  pour(tab, east)
+  tab.click("New island")
+  expect tab.is_visible("Your game on island 1 will be lost.")
+  tab.click("Cancel")
+  expect words(tab, ".timeline h2") == "Turn 2 of 14"
+
+  tab.click("New island")
+  for mistake in ["", "0", "100000", "Maui"] {
+    tab.type("Island number", mistake)
+    expect tab.is_disabled("Begin")
+  }
+
+  tab.type("Island number", "42")
+  tab.click("Begin")
+  expect words(tab, ".island-number, .timeline h2") == "Island 42 | Turn 1 of 14"
+  tab.click("Sleep")
+  tab.click("New island")
+  tab.click("Restart island 42")
+  expect words(tab, ".island-number, .timeline h2") == "Island 42 | Turn 1 of 14"
+  expect tab.is_disabled("Undo")
+}
