@@ -25,6 +25,24 @@ h1, h2, h3, p { margin: 0 }
   background: radial-gradient(ellipse at 38% 44%, #14607f, #0c3a58 42%, var(--ocean) 80%);
 }
 
+.controls {
+  grid-area: controls;
+  justify-self: center;
+  display: flex;
+  flex-wrap: wrap;
+  align-items: center;
+  justify-content: space-between;
+  gap: 0.5rem 1rem;
+  width: min(47rem, 100% - 1.5rem);
+  margin-bottom: 0.9rem;
+  padding: 0.7rem 1rem;
+  border: 1px solid var(--rule);
+  border-radius: 16px;
+  background: var(--glass);
+}
+
+.actions { display: flex; gap: 0.4rem }
+
 .masthead, .panel { padding-inline: 1.25rem; border-inline-start: 1px solid var(--rule); background: var(--glass) }
 
 .masthead { grid-area: header; padding-block: 1rem 0.6rem }
@@ -50,4 +68,9 @@ dialog h2 { font: 600 1.5rem/1.2 var(--font-heading) }
     min-height: 100dvh;
     background: radial-gradient(circle at 50% 16rem, #14607f, #0c3a58 14rem, var(--ocean) 30rem);
   }
+}
+
+@media (max-width: 36rem) {
+  .actions { flex-basis: 100%; flex-wrap: wrap }
+  .actions .primary { flex: 1 }
 }

@@ -1,4 +1,5 @@
 import ./controls { Controls }
+import ./ending { Ending }
 import ./guide { FieldNotes, Plants }
 import ./islands
 import ./lens
@@ -16,7 +17,7 @@ view Page() {
       </div>
     </header>
     <Island/>
-    <Controls/>
+    if play.game.is_over() { <Ending/> } else { <Controls/> }
     <lens.Picker/>
     <aside class="panel">
       <Timeline/>

@@ -1,22 +1,5 @@
-.controls {
-  grid-area: controls;
-  justify-self: center;
-  display: flex;
-  flex-wrap: wrap;
-  align-items: center;
-  justify-content: space-between;
-  gap: 0.5rem 1rem;
-  width: min(47rem, 100% - 1.5rem);
-  margin-bottom: 0.9rem;
-  padding: 0.7rem 1rem;
-  border: 1px solid var(--rule);
-  border-radius: 16px;
-  background: var(--glass);
-}
-
 .advice { flex-basis: 100%; font-size: 0.95rem }
 .advice strong { color: var(--alarm) }
-.actions { display: flex; gap: 0.4rem }
 
 .gauge span { color: var(--faint); font-size: 0.8rem }
 .gauge div { display: flex; gap: 3px }
@@ -32,5 +15,4 @@
 @media (max-width: 36rem) {
   /* Longer advice mustn't push the buttons from under a thumb. */
   .advice { order: 1; min-height: 2lh }
-  .actions, .actions .primary { flex: 1 1 100% }
 }

@@ -2,11 +2,14 @@
 import storage
 import ./rules/flow { Obstacle }
 import ./rules/journal { Journal, Move }
+import ./rules/score
 import ./rules/tile { Tile }
 import ./rules/turn { after_turn }
 
 live saved = storage.slot("journal", Journal { island: 1 })
+live record = storage.slot("best-score", 0)
 
+pub live best_score = @record.value
 pub live island = @saved.value.island
 pub live game = @saved.value.replay()
 pub live can_undo = not @saved.value.moves.is_empty()
@@ -18,6 +21,21 @@ pub live forecast: List<Tile>? = if @game.can_harden() {
   none
 }
 
+// Once the game is over, the page can show the island after any number of turns.
+var looking_back: Int? = none
+
+pub live shown_turn = if @game.is_over() and @looking_back is some(turn) {
+  turn
+} else {
+  @game.history.size
+}
+
+pub live shown_tiles = if @shown_turn == @game.history.size {
+  @game.tiles
+} else {
+  @game.tiles_after(@shown_turn)
+}
+
 // The tile under the pointer.
 pub var pointed: Int? = none
 
@@ -25,6 +43,8 @@ pub var pointed: Int? = none
 pub var refusal: Obstacle? = none
 
 pub fn point_at(index: Int?) { @pointed = index }
+
+pub fn look_back(turn: Int) { @looking_back = turn }
 
 pub fn begin(number: Int) {
   @refusal = none
@@ -53,5 +73,10 @@ pub fn undo() {
 
 fn make(move: Move) {
   @refusal = none
+  @looking_back = none
   @saved.change(it => it.add([move]))
+  if @game.is_over() {
+    total = score.total(@game.tiles)
+    @record.change(it => it = max(it, total))
+  }
 }

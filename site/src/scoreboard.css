@@ -24,3 +24,6 @@
 .prize-old_forest { color: #4fc7a0 }
 .prize-butterflies { color: #bfe3ff }
 .prize-honeycreepers { color: #ff6258 }
+
+.goal { display: flex; justify-content: space-between; margin-top: 0.5rem }
+.score .goal small { color: var(--leaf) }

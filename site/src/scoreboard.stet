@@ -4,19 +4,21 @@ import ./play
 import ./rules/score { Prize }
 
 pub view Timeline() {
-  live turns_done = play.game.history.size
+  live turns_done = play.shown_turn
   live supplies = play.game.supplies
 
   <section class="timeline">
     <header>
       <h2>
         if play.game.is_over() {
-          "The volcano is still"
+          "After {@turns_done.with_noun("turn", "turns")}"
         } else {
           "Turn {@turns_done + 1} of {@supplies.size}"
         }
       </h2>
-      if @supplies.get(@turns_done + 1) is some(next) { <small>"{next} lava next turn"</small> }
+      if not play.game.is_over() and @supplies.get(@turns_done + 1) is some(next) {
+        <small>"{next} lava next turn"</small>
+      }
     </header>
     <ol aria-label="Lava in each turn">
       for turn, supply in @supplies key turn {
@@ -33,7 +35,7 @@ pub view Timeline() {
 }
 
 pub view Score() {
-  live total = score.total(play.game.tiles)
+  live total = score.total(play.shown_tiles)
 
   <section class="score">
     <header>
@@ -46,11 +48,17 @@ pub view Score() {
     <ul>
       for prize in Prize.all { <Row prize={prize}/> }
     </ul>
+    <p class="goal">
+      if score.next_rank(@total) is some(rank) {
+        <small>"Finish on {rank.from} for “{rank.title}”"</small>
+      }
+      if play.best_score > 0 { <small class="best">"Best {play.best_score}"</small> }
+    </p>
   </section>
 }
 
 view Row(prize: Prize) {
-  live count = score.count(play.game.tiles, prize)
+  live count = score.count(play.shown_tiles, prize)
   live change = play.forecast.map(tiles => score.count(tiles, prize) - @count) else 0
 
   <li class="prize-{prize.name}">

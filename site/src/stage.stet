@@ -16,8 +16,8 @@ live openings = play.game.openings()
 
 live scene = Scene {
   lens: lens.chosen,
-  tiles: play.game.tiles,
-  turns_done: play.game.history.size,
+  tiles: play.shown_tiles,
+  turns_done: play.shown_turn,
   flow: play.game.flow,
   openings: @openings,
   pointed: play.pointed,
@@ -29,7 +29,7 @@ fn point_of(event: PointerEvent) -> Point {
 
 // An ember is painted over whatever stands in front of its tile, so it's picked first too.
 fn tile_at(point: Point) -> Int? {
-  opening_at(point) else camera.tile_at(play.game.tiles, point)
+  opening_at(point) else camera.tile_at(play.shown_tiles, point)
 }
 
 fn opening_at(point: Point) -> Int? { camera.nearest_top(play.game.tiles, @openings, point) }

@@ -35,3 +35,16 @@ pub fn count(tiles: [Tile], prize: Prize) -> Int {
 }
 
 pub fn total(tiles: [Tile]) -> Int { Prize.all.sum(prize => count(tiles, prize) * prize.points) }
+
+// Flows laid at random score about 300, and a search that looks ahead scores about 420.
+pub table Rank | title: Str           | from: Int {
+  cinder       | "Lonely cinder"      | 0
+  shore        | "Lichen shore"       | 250
+  coast        | "Fern coast"         | 310
+  garden       | "Garden in the sea"  | 360
+  birdsong     | "Island of birdsong" | 410
+}
+
+pub fn rank(points: Int) -> Rank { Rank.all.last_where(it => it.from <= points) else :cinder }
+
+pub fn next_rank(points: Int) -> Rank? { Rank.all.first_where(it => it.from > points) }

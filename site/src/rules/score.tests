@@ -34,3 +34,9 @@ test "nothing lives on bare rock, whatever is around it" {
   tiles = flower([:bare, :lichen, :ferns, :bare, :shrubs, :trees, :bare])
   expect variety(tiles, tiles[0]) == 4 and total(tiles) == 14
 }
+
+test "a rank is won at its own score" {
+  expect (rank(309), next_rank(309)) == (:shore, :coast)
+  expect (rank(310), next_rank(310)) == (:coast, :garden)
+  expect rank(410) == :birdsong and next_rank(410) is none
+}

@@ -1,0 +1,55 @@
+import test_tabs { BrowserTab, wait }
+import ./player { color_of, east, lava_left, open_game, pick, pour, words }
+
+with test_tabs
+
+// After one flow and 13 turns of sleep, all 41 tiles are forest or crater, and nothing flies.
+fn finished_game() -> BrowserTab {
+  tab = open_game()
+  pour(tab, east)
+  for _ in 0..13 { tab.click("Sleep") }
+  tab
+}
+
+test "the last turn brings a verdict, and no more lava can be laid" {
+  tab = finished_game()
+  expect words(tab, ".ending h2, .ending p")
+    == "Lonely cinder: 142 points"
+      + " | You made 1 tile of new land, and spared 12 of the 12 tiles of old forest."
+  pick(tab, [(1, 0)])
+  tab.click("Undo")
+  expect words(tab, ".timeline h2") == "Turn 14 of 14" and lava_left(tab) == "13 of 13"
+}
+
+test "the best score is that of a finished game, and a worse ending doesn't replace it" {
+  tab = finished_game()
+  expect words(tab, ".goal small") == "Finish on 250 for “Lichen shore” | Best 142"
+  tab.click("Undo")
+  pour(tab, [(0, 1), (0, 2), (1, 2), (2, 2)])
+  tab.reload()
+  expect words(tab, ".ending h2, .best") == "Lonely cinder: 129 points | Best 142"
+  expect words(tab, ".ending p")
+    == "You made 2 tiles of new land, and spared 9 of the 12 tiles of old forest."
+}
+
+test "looking back shows the island and its score as they were, until the game goes on" {
+  tab = finished_game()
+  tab.type("Look back", "3")
+  expect words(tab, ".timeline h2, .total") == "After 3 turns | 178"
+  tab.type("Look back", "0")
+  expect color_of(tab, 4, 0).b > 150 and words(tab, ".ending h2") == "Lonely cinder: 142 points"
+  tab.click("Undo")
+  tab.click("Sleep")
+  expect words(tab, ".timeline h2, .total") == "After 14 turns | 142"
+}
+
+test "watching steps through the turns, and the slider stops it" {
+  tab = finished_game()
+  tab.set_frame_rate(1)
+  tab.click("Watch it grow")
+  wait(5s)
+  expect words(tab, ".timeline h2, .total") == "After 2 turns | 170"
+  tab.type("Look back", "5")
+  wait(5s)
+  expect words(tab, ".timeline h2, .total") == "After 5 turns | 152"
+}
