@@ -47,6 +47,7 @@ h1, h2, h3, p { margin: 0 }
 
 .masthead { grid-area: header; padding-block: 1rem 0.6rem }
 .masthead h1 { font: 600 1.7rem/1.2 var(--font-heading) }
+.masthead p { margin-block: 0.25rem 0.4rem; font-size: 0.88rem; line-height: 1.35 }
 .masthead em { color: var(--leaf) }
 .tools { display: flex; align-items: center; margin-inline-end: -0.5rem }
 .island-number { flex: 1; color: var(--faint); font-size: 0.88rem }

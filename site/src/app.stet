@@ -1,21 +1,18 @@
+// The page, which only arranges its parts. play.stet has the state, and rules/ has the game.
 import ./controls { Controls }
 import ./ending { Ending }
 import ./guide { FieldNotes, Plants }
+import ./help
 import ./islands
+import ./keys
 import ./lens
 import ./play
 import ./scoreboard { Score, Timeline }
 import ./stage { Island }
 
 view Page() {
-  <main class="game dark">
-    <header class="masthead">
-      <h1><em>"Green"</em>" After the Lava"</h1>
-      <div class="tools">
-        <span class="island-number">"Island {play.island}"</span>
-        <button class="ghost small" on.click={islands.open()}>"New island"</button>
-      </div>
-    </header>
+  <main class="game dark" on.keydown={keys.press_anywhere(event)}>
+    <Masthead/>
     <Island/>
     if play.game.is_over() { <Ending/> } else { <Controls/> }
     <lens.Picker/>
@@ -26,5 +23,18 @@ view Page() {
       <FieldNotes/>
     </aside>
     <islands.Chooser/>
+    <help.HowToPlay/>
   </main>
+}
+
+view Masthead() {
+  <header class="masthead">
+    <h1><em>"Green"</em>" After the Lava"</h1>
+    <p>"Pour lava to the sea to make new land. Spare the old forest, which has to seed it."</p>
+    <div class="tools">
+      <span class="island-number">"Island {play.island}"</span>
+      <button class="ghost small" on.click={help.open()}>"How to play"</button>
+      <button class="ghost small" on.click={islands.open()}>"New island"</button>
+    </div>
+  </header>
 }

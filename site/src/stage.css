@@ -10,3 +10,4 @@ canvas {
 }
 
 canvas.can-pour { cursor: pointer }
+canvas:focus-visible { outline-offset: -4px; border-radius: 12px }

@@ -1,5 +1,6 @@
 // The canvas, and what the pointer does on it.
 import browser
+import ./keys
 import ./lens
 import ./paint/camera { Camera, Point }
 import ./paint/painter { Painter }
@@ -85,10 +86,12 @@ fn animate(canvas: HTMLCanvasElement) {
 pub view Island() {
   <canvas
     id="island"
-    role="img"
-    aria-label="The island"
+    role="application"
+    tabindex="0"
+    aria-label="The island. The arrows move over it, and Enter lays lava."
     class.can-pour={play.pointed is some(index) and @openings.has(index)}
     on.mount={await animate(element)}
+    on.keydown={keys.press_on_island(event)}
     on.pointerdown={press(event)}
     on.pointermove={move(event)}
     on.pointerup={release(event)}

@@ -1,0 +1,48 @@
+import test_tabs { BrowserTab, css }
+import ./player { lava_left, open_game, words }
+
+with test_tabs
+
+fn press_all(tab: BrowserTab, keys: Str) {
+  for key in keys.split(' ') { tab.press(key) }
+}
+
+test "a flow can be laid, lifted, hardened and undone by keyboard" {
+  tab = open_game()
+  tab.focus(css("#island"))
+  press_all(tab, "right enter right space right enter right enter")
+  expect lava_left(tab) == "4 of 8"
+  press_all(tab, "enter h")
+  expect lava_left(tab) == "5 of 8"
+  press_all(tab, "enter h")
+  expect lava_left(tab) == "7 of 7"
+  tab.press("ctrl+z")
+  expect lava_left(tab) == "4 of 8"
+}
+
+test "the cursor keeps to its column, and stops at the edge of the map" {
+  tab = open_game()
+  tab.focus(css("#island"))
+  press_all(tab, "up up")
+  expect words(tab, ".notes h2, .notes small") == "Old forest | Height 4 · 100 turns old"
+  press_all(tab, "up up up up up up up down down down down down down down")
+  expect words(tab, ".notes h2") == "The vent"
+}
+
+test "holding S sleeps once" {
+  tab = open_game()
+  tab.key_down("s")
+  tab.key_repeat("s")
+  tab.key_up("s")
+  expect words(tab, ".timeline h2") == "Turn 2 of 14"
+}
+
+test "the game's keys do nothing while the help is open" {
+  tab = open_game()
+  press_all(tab, "? s 2")
+  expect tab.is_visible("Pour to the sea")
+  tab.click("Back to the island")
+  expect words(tab, ".lenses [aria-pressed=true], .timeline h2") == "Island | Turn 1 of 14"
+  tab.press("2")
+  expect words(tab, ".lenses [aria-pressed=true]") == "Heights"
+}
