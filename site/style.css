@@ -15,7 +15,7 @@
 }
 
 body { margin: 0; background: var(--ocean) }
-h1, h2, h3, p { margin: 0 }
+:where(.masthead, .controls, .panel) :is(h1, h2, p) { margin: 0 }
 
 .game {
   display: grid;
@@ -64,11 +64,16 @@ dialog h2 { font: 600 1.5rem/1.2 var(--font-heading) }
 
 @media (max-width: 56rem) {
   .game {
-    grid-template: "header" "island" min(84vw, 75dvh) "controls" "panel" 1fr / minmax(0, 1fr);
+    grid-template: "header" "island" min(84vw, 75dvh) "controls" "lenses" "panel" 1fr / minmax(0, 1fr);
     height: auto;
     min-height: 100dvh;
     background: radial-gradient(circle at 50% 16rem, #14607f, #0c3a58 14rem, var(--ocean) 30rem);
   }
+
+  .masthead, .panel { border: none }
+  .masthead { padding-block: 0.7rem 0; background: none }
+  .panel { display: flex; flex-direction: column }
+  .panel .notes { order: -1 }
 }
 
 @media (max-width: 36rem) {

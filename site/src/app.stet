@@ -19,8 +19,8 @@ view Page() {
     <aside class="panel">
       <Timeline/>
       <Score/>
-      <Plants/>
       <FieldNotes/>
+      <Plants/>
     </aside>
     <islands.Chooser/>
     <help.HowToPlay/>
