@@ -32,6 +32,7 @@ pub fn paint(pen: Pen, scene: Scene, passage: Passage?) {
 
 fn paint_column(pen: Pen, scene: Scene, index: Int, passage: Passage?) {
   tile = scene.tiles[index]
+  paint_far_edges(pen, scene.tiles, tile)
   paint_cliffs(pen, tile)
   if tile.is_vent() {
     paint_ground(pen, tile)
@@ -70,6 +71,19 @@ fn paint_changing(pen: Pen, index: Int, tile: Tile, passage: Passage) {
 fn paint_cover(pen: Pen, tile: Tile, size: F64) {
   paint_ground(pen, tile)
   plants.paint(pen, tile.cover, tile.place, top(tile), size)
+}
+
+// A cliff that faces north can't be seen, so a shadow along its edge shows how far it drops.
+fn paint_far_edges(pen: Pen, tiles: [Tile], tile: Tile) {
+  for behind in tiles {
+    if behind.place.r != tile.place.r - 1 or not behind.place.touches(tile.place) { continue }
+    drop = min(tile.height() - behind.height(), 4)
+    if drop <= 0 { continue }
+    side = if behind.place.q == tile.place.q { corners[3] } else { corners[5] }
+    (start, end) = (top(tile).plus(side), top(tile).plus(corners[4]))
+    lift = -0.035 * F64(drop + 1)
+    brush.polygon(pen, [start, end, end.moved(0.0, lift), start.moved(0.0, lift)], "#0a141c77")
+  }
 }
 
 // The sun is in the west. A line marks each step of height, so that heights can be counted.

@@ -11,7 +11,7 @@ table spread(cover: Cover) -> (Size, F64) {
   :lichen     => (9, 0.38)
   :ferns      => (5, 0.34)
   :shrubs     => (4, 0.32)
-  :trees      => (3, 0.3)
+  :trees      => (4, 0.34)
   :old_forest => (3, 0.3)
 }
 
@@ -84,8 +84,8 @@ fn paint_tree(pen: Pen, luck: F64) {
   hue = 135.0 + luck * 20.0
   blob(pen, Point(0.07, 0.08), 0.16, "#06201455", squash: 0.45)
   brush.line(pen, [Point(0.0, 0.08), Point(0.0, -0.1)], 0.04, "#6b4a34")
-  blob(pen, Point(0.0, -0.17), 0.14, "hsl({hue} 55% 27%)", squash: 1.3)
-  blob(pen, Point(-0.025, -0.2), 0.11, "hsl({hue} 52% 38%)", squash: 1.3)
+  blob(pen, Point(0.0, -0.17), 0.165, "hsl({hue} 58% 21%)", squash: 1.3)
+  blob(pen, Point(-0.025, -0.2), 0.13, "hsl({hue} 52% 36%)", squash: 1.3)
   blob(pen, Point(-0.05, -0.25), 0.055, "hsl({hue - 12.0} 52% 50%)", squash: 1.3)
 }
 
