@@ -8,6 +8,7 @@ import ./keys
 import ./lens
 import ./play
 import ./scoreboard { Score, Timeline }
+import ./sound { MuteButton }
 import ./stage { Island }
 
 view Page() {
@@ -35,6 +36,7 @@ view Masthead() {
       <span class="island-number">"Island {play.island}"</span>
       <button class="ghost small" on.click={help.open()}>"How to play"</button>
       <button class="ghost small" on.click={islands.open()}>"New island"</button>
+      <MuteButton/>
     </div>
   </header>
 }

@@ -6,6 +6,7 @@ with test_tabs
 // After one flow and 13 turns of sleep, all 41 tiles are forest or crater, and nothing flies.
 fn finished_game() -> BrowserTab {
   tab = open_game()
+  tab.set_reduced_motion(true)  // It would be slow to play out each turn.
   pour(tab, east)
   for _ in 0..13 { tab.click("Sleep") }
   tab

@@ -5,6 +5,7 @@ import ./rules/journal { Journal, Move }
 import ./rules/score
 import ./rules/tile { Tile }
 import ./rules/turn { after_turn }
+import ./sound
 
 live saved = storage.slot("journal", Journal { island: 1 })
 live record = storage.slot("best-score", 0)
@@ -54,7 +55,9 @@ pub fn begin(number: Int) {
 pub fn lay(target: Int) {
   if @game.is_over() { return }
   @refusal = @game.obstacle(target)
-  if @refusal is none { make(:lay(target)) }
+  if @refusal is not none { return }
+  @saved.change(it => it.add([:lay(target)]))
+  sound.pour(@game.tiles[target].height())
 }
 
 pub fn lift(target: Int) {
@@ -62,19 +65,24 @@ pub fn lift(target: Int) {
   @saved.change(it => it.lift(target))
 }
 
-pub fn harden() { make(:harden) }
+pub fn harden() {
+  if @game.can_harden() { end_turn(:harden) }
+}
 
-pub fn sleep_a_turn() { make(:sleep) }
+pub fn sleep_a_turn() {
+  if not @game.is_over() { end_turn(:sleep) }
+}
 
 pub fn undo() {
   @refusal = none
   @saved.change(it => it.undo())
 }
 
-fn make(move: Move) {
+fn end_turn(move: Move) {
   @refusal = none
   @looking_back = none
   @saved.change(it => it.add([move]))
+  sound.end_turn(birds: score.count(@game.tiles, :honeycreepers))
   if @game.is_over() {
     total = score.total(@game.tiles)
     @record.change(it => it = max(it, total))

@@ -1,0 +1,56 @@
+// A few soft sounds, which are made on the spot, and the button that mutes them.
+import browser
+import icons { Icon }
+import storage
+
+live is_muted = storage.slot("is-muted", false)
+
+// A browser allows sound only after a click or a key press, so this is made for the first note.
+var audio: AudioContext? = none
+
+// Lava sounds deeper as it runs down to the sea.
+pub fn pour(height: Int) {
+  pitch = 130.0 * 1.12.powi(height)
+  glide(pitch * 1.5, pitch, seconds: 0.22, volume: 0.16)
+}
+
+// A rumble, a rising chord for the new growth, and a call from each of the first few birds.
+pub fn end_turn(birds: Int) {
+  glide(110.0, 45.0, seconds: 0.9, volume: 0.2)
+  for i, pitch in [392.0, 493.9, 587.3, 784.0] {
+    glide(pitch, pitch, seconds: 1.2, volume: 0.04, delay: 1.0 + 0.16 * F64(i))
+  }
+
+  for i in 0..min(birds, 5) {
+    pitch = 1900.0 + 300.0 * F64(i % 3)
+    glide(pitch, pitch * 1.6, seconds: 0.12, volume: 0.025, delay: 1.9 + 0.14 * F64(i))
+  }
+}
+
+fn glide(from: F64, to: F64, seconds: F64, volume: F64, delay: F64 = 0.0) {
+  if @is_muted.value { return }
+  if @audio is none and window.supports("AudioContext") { @audio = AudioContext() }
+  context = @audio else return
+  start = context.current_time + delay
+  (tone, level) = (OscillatorNode(context), GainNode(context, gain: 0))
+  tone.frequency.set_value_at_time(from, start)
+  tone.frequency.exponential_ramp_to_value_at_time(to, start + seconds)
+  level.gain.set_value_at_time(0, start)
+  level.gain.linear_ramp_to_value_at_time(volume, start + 0.015)
+  level.gain.exponential_ramp_to_value_at_time(0.001, start + seconds)
+  tone.connect(level)
+  level.connect(context.destination)
+  tone.start(start)
+  tone.stop(start + seconds)
+}
+
+pub view MuteButton() {
+  <button
+    class="ghost small icon"
+    aria-label="Mute"
+    aria-pressed={@is_muted.value}
+    on.click={@is_muted.set(not @is_muted.value)}
+  >
+    <Icon name={if @is_muted.value { icons.volume_x } else { icons.volume_2 }}/>
+  </button>
+}
