@@ -7,6 +7,7 @@ pub type Obstacle = off_the_map | already_molten | out_of_touch | uphill | too_l
 // Whether lava can run straight from one tile onto the other.
 pub fn feeds(source: Tile, target: Tile) -> Bool {
   claim if result and target.elevation > 0 { target.elevation <= source.elevation }
+  claim if result { source.place.touches(target.place) }
 
   source.place.touches(target.place) and target.height() <= source.height()
 }

@@ -16,6 +16,7 @@ pub type Game {
 }
   claim @tiles.size == @first_tiles.size and @history.size <= @supplies.size
   claim runs_from_vent(@tiles, @flow)
+  claim every index in @flow { @tiles[index].height() <= @tiles[@flow[0]].height() }
   claim lava_used(@tiles, @flow) <= (@supplies.get(@history.size) else 0)
   claim every i, tile in @tiles {
     tile.age == turns_since_covered(@history, i, @first_tiles[i].age)
@@ -29,6 +30,8 @@ spec fn turns_since_covered(history: [List<Int>], index: Int, first_age: Int) ->
 }
 
 pub fn Game.new(tiles: [Tile], supplies: [Size]) -> Game {
+  claim result.tiles == tiles and result.history.is_empty()
+
   vent = tiles.find_where(tile => tile.is_vent()) else panic("the island has no vent")
   Game { first_tiles: tiles, tiles, supplies, history: [], flow: [vent] }
 }
@@ -86,7 +89,11 @@ pub fn Game.harden(edit self) -> Bool {
 pub fn Game.sleep(edit self) -> Bool {
   spec before = old self
   claim result == not before.is_over()
-  claim if result { @tiles == after_turn(before.tiles, []) } else { identical(self, before) }
+  claim if result {
+    @tiles == after_turn(before.tiles, []) and @history == before.history + [List<Int>()]
+  } else {
+    identical(self, before)
+  }
 
   if @is_over() { return false }
   @end_turn([])

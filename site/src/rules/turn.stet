@@ -1,6 +1,6 @@
 // What a turn does to the island: the lava hardens, the rest of the rock ages, and plants spread.
 import ./growth { grow, may_arrive }
-import ./tile { Tile }
+import ./tile { Cover, Tile }
 
 // Lava leaves bare rock, one step higher than what it ran over. The crater keeps its height, so a
 // channel that's used again and again ends up too high to enter.
@@ -61,6 +61,13 @@ pub fn after_turn(tiles: [Tile], flow: [Int]) -> List<Tile> {
             and parent.cover.stage >= tile.cover.stage
             and parent.place.distance(tile.place) <= tile.cover.range
         }
+    }
+  }
+
+  // And the next plant never fails to arrive where it may.
+  claim every i, tile in cooled(tiles, flow) {
+    every plant: Cover {
+      if may_arrive(cooled(tiles, flow), tile, plant) { result[i].cover == plant }
     }
   }
 
