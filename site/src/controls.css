@@ -12,7 +12,12 @@
 }
 .gauge i.spent { background: var(--rule); box-shadow: none }
 
+/* Advice that wraps mustn't resize the island in the middle of a drag. */
+@media (max-width: 72rem) {
+  .advice { min-height: 2lh }
+}
+
 @media (max-width: 36rem) {
   /* Longer advice mustn't push the buttons from under a thumb. */
-  .advice { order: 1; min-height: 2lh }
+  .advice { order: 1 }
 }

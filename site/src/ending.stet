@@ -34,8 +34,8 @@ pub view Ending() {
       }
     />
     <div class="actions">
-      <button class="ghost" on.click={watch()}><Icon name={icons.play}/>"Watch it grow"</button>
       <button class="ghost" on.click={play.undo()}><Icon name={icons.undo_2}/>"Undo"</button>
+      <button class="ghost" on.click={watch()}><Icon name={icons.play}/>"Watch it grow"</button>
       <button class="primary" on.click={islands.open()}>"Play again"</button>
     </div>
   </section>

@@ -45,7 +45,7 @@ pub fn press_on_island(event: KeyEvent) {
     "ArrowRight" => move_to(Hex { ..place, q: place.q + 1 })
     "ArrowUp" => move_to(in_row(place, place.r - 1))
     "ArrowDown" => move_to(in_row(place, place.r + 1))
-    "Enter" | " " => if not event.repeat { lay_or_lift(cursor) }
+    "Enter" | " " => if not event.repeat and play.pointed is some(index) { lay_or_lift(index) }
     else => return
   }
 

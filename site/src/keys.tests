@@ -1,5 +1,5 @@
 import test_tabs { BrowserTab, css }
-import ./player { lava_left, open_game, words }
+import ./player { lava_left, open_game, pick, words }
 
 with test_tabs
 
@@ -45,4 +45,12 @@ test "the game's keys do nothing while the help is open" {
   expect words(tab, ".lenses [aria-pressed=true], .timeline h2") == "Island | Turn 1 of 14"
   tab.press("2")
   expect words(tab, ".lenses [aria-pressed=true]") == "Heights"
+}
+
+test "Enter does nothing while no cursor shows" {
+  tab = open_game()
+  pick(tab, [(1, 0)])
+  tab.hover("Sleep")
+  tab.press_in(css("#island"), "enter")
+  expect lava_left(tab) == "7 of 8"
 }
