@@ -59,3 +59,10 @@ test "a new island warns first, needs a number, and starts afresh" {
   expect words(tab, ".island-number, .timeline h2") == "Island 42 | Turn 1 of 14"
   expect tab.is_disabled("Undo")
 }
+
+test "the game can be played when nothing can be saved" {
+  tab = open_game()
+  tab.set_storage_full(true)
+  pour(tab, east)
+  expect lava_left(tab) == "7 of 7" and words(tab, ".prize-land .tally") == "Land × 41"
+}

@@ -126,3 +126,12 @@ test "with reduced motion, a turn shows at once" {
   pour(tab, east)
   expect color_of(tab, 4, 0, right: 0.44).r < 90
 }
+
+test "a drag that only grazes a forest leaves it standing" {
+  tab = open_game()
+  point(tab, -1, 1)
+  tab.pointer_down()
+  point(tab, -2, 1, right: 0.4)
+  tab.pointer_up()
+  expect words(tab, ".notes h2") == "Old forest" and lava_left(tab) == "7 of 8"
+}

@@ -6,12 +6,18 @@ import ./brush { Pen }
 import ./camera { top }
 import ./scene { Lens, Scene }
 
+// The number that a chart gives this tile.
+fn reading(lens: Lens, tile: Tile) -> Int {
+  if lens == :heights { tile.height() } else { tile.age }
+}
+
 // A tile's top on a chart. Old forest keeps a green rim, so that it isn't burned by mistake.
 pub fn paint_tint(pen: Pen, lens: Lens, tile: Tile) {
+  number = reading(lens, tile)
   (hue, lightness) = if lens == :heights {
-    (62 - tile.height() * 13, 92 - tile.height() * 8)
+    (62 - number * 13, 92 - number * 8)
   } else {
-    (12 + min(tile.age, 14) * 10, 70 - min(tile.age, 24) * 2)
+    (12 + min(number, 14) * 10, 70 - min(number, 24) * 2)
   }
 
   is_forest = tile.cover == :old_forest
@@ -27,7 +33,7 @@ pub fn paint_tint(pen: Pen, lens: Lens, tile: Tile) {
 pub fn paint_numbers(pen: Pen, scene: Scene) {
   for tile in scene.tiles {
     if tile.is_sea() { continue }
-    paint_number(pen, tile, if scene.lens == :heights { tile.height() } else { tile.age })
+    paint_number(pen, tile, reading(scene.lens, tile))
   }
 }
 
