@@ -1,5 +1,5 @@
 import test_tabs { BrowserTab, wait }
-import ./player { color_of, east, lava_left, open_game, pick, pour, words }
+import ./player { color_of, east, lava_left, open_game, pick, point, pour, words }
 
 with test_tabs
 
@@ -37,6 +37,8 @@ test "looking back shows the island and its score as they were, until the game g
   tab = finished_game()
   tab.type("Look back", "3")
   expect words(tab, ".timeline h2, .total") == "After 3 turns | 178"
+  point(tab, 4, 0)
+  expect words(tab, ".notes h2, .notes small") == "Lichen | Height 1 · 2 turns old"
   tab.type("Look back", "0")
   expect color_of(tab, 4, 0).b > 150 and words(tab, ".ending h2") == "Lonely cinder: 142 points"
   tab.click("Undo")

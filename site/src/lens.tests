@@ -1,5 +1,5 @@
 import test_tabs { BrowserTab, TestColor }
-import ./player { color_of, open_game, words }
+import ./player { color_of, open_game, pick, words }
 
 with test_tabs
 
@@ -27,4 +27,15 @@ test "a plant in the guide darkens what's out of its range, until it's picked ag
   expect color_of(tab, 3, 2) == far
   tab.click("Show the range of shrubs")
   expect color_of(tab, 3, 2) == far
+}
+
+test "a parent's range goes dark as soon as lava is laid on it" {
+  // Of the old forest, only (1, 2) touches (2, 2).
+  tab = open_game()
+  tab.set_reduced_motion(true)
+  tab.click("Show the range of trees")
+  pick(tab, [(0, 1), (0, 2)])
+  lit = shade(tab, 2, 2)
+  pick(tab, [(1, 2)])
+  expect shade(tab, 2, 2).g < lit.g / 2
 }

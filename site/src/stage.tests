@@ -1,4 +1,4 @@
-import test_tabs { css, wait }
+import test_tabs { BrowserTab, css, wait }
 import ./player {
   color_of, east, is_fiery, lava_left, open_game, pick, pixel_of, point, pour, words,
 }
@@ -134,4 +134,29 @@ test "a drag that only grazes a forest leaves it standing" {
   point(tab, -2, 1, right: 0.4)
   tab.pointer_up()
   expect words(tab, ".notes h2") == "Old forest" and lava_left(tab) == "7 of 8"
+}
+
+test "a honeycreeper is painted over its tile for as long as it lives there" {
+  set_time_limit(2m)
+
+  // The lichen at (-1, 2) turns to ferns in the first turn, and (-1, 1) then has only three stages.
+  tab = open_game()
+  tab.set_reduced_motion(true)
+  expect has_bird(tab, -1, 1)
+  tab.click("Sleep")
+  expect not has_bird(tab, -1, 1)
+}
+
+// Searches the air over a tile for the red of a bird's body.
+fn has_bird(tab: BrowserTab, q: Int, r: Int) -> Bool {
+  wait(300ms)
+  middle = pixel_of(tab, q, r)
+  for down in -24..=6 by 2 {
+    for right in -18..=18 by 6 {
+      color = tab.color_at(css("#island"), middle.x + F64(right), middle.y + F64(down))
+      if (color.r, color.g, color.b) == (238, 43, 43) { return true }
+    }
+  }
+
+  false
 }
