@@ -28,12 +28,14 @@ pub fn point(tab: BrowserTab, q: Int, r: Int, right: F64 = 0.0) {
   tab.point_at(css("#island"), pixel.x, pixel.y)
 }
 
+pub fn click_at(tab: BrowserTab, pixel: Point) {
+  tab.point_at(css("#island"), pixel.x, pixel.y)
+  tab.pointer_down()
+  tab.pointer_up()
+}
+
 pub fn pick(tab: BrowserTab, places: [(Int, Int)]) {
-  for (q, r) in places {
-    point(tab, q, r)
-    tab.pointer_down()
-    tab.pointer_up()
-  }
+  for (q, r) in places { click_at(tab, pixel_of(tab, q, r)) }
 }
 
 pub fn pour(tab: BrowserTab, places: [(Int, Int)]) {

@@ -1,6 +1,7 @@
 import test_tabs { BrowserTab, css, wait }
+import ./paint/camera { Point }
 import ./player {
-  color_of, east, is_fiery, lava_left, open_game, pick, pixel_of, point, pour, words,
+  click_at, color_of, east, is_fiery, lava_left, open_game, pick, pixel_of, point, pour, words,
 }
 
 with test_tabs
@@ -159,4 +160,32 @@ fn has_bird(tab: BrowserTab, q: Int, r: Int) -> Bool {
   }
 
   false
+}
+
+test "a drag that starts on the crater lays nothing behind the volcano" {
+  tab = open_game()
+  tab.resize(1280, 800)
+  tab.point_at(css("#island"), 461.0, 273.0)
+  tab.pointer_down()
+  for (q, r) in east { point(tab, q, r) }
+  tab.pointer_up()
+  expect lava_left(tab) == "4 of 8" and tab.is_visible("174 once it hardens")
+}
+
+test "a click on the crater is on the vent, and neither lays nor lifts a tile behind it" {
+  tab = open_game()
+  tab.resize(1280, 800)
+  crater = [Point(460.0, 274.0), Point(468.0, 270.0), Point(476.0, 274.0)]
+  for pixel in crater {
+    click_at(tab, pixel)
+    expect lava_left(tab) == "8 of 8" and words(tab, ".notes h2") == "The vent"
+    expect tab.is_disabled("Undo")
+  }
+
+  pick(tab, [(0, -1), (1, -1)])
+  expect lava_left(tab) == "6 of 8"
+  for pixel in crater {
+    click_at(tab, pixel)
+    expect lava_left(tab) == "6 of 8"
+  }
 }
