@@ -2,6 +2,7 @@
 import browser
 import ./keys
 import ./lens
+import ./paint/aim
 import ./paint/camera { Camera, Point }
 import ./paint/painter { Painter }
 import ./paint/scene { Scene }
@@ -28,17 +29,10 @@ fn point_of(event: PointerEvent) -> Point {
   Camera { width: event.width, height: event.height }.to_picture(Point { x: event.x, y: event.y })
 }
 
-// An ember is painted over whatever stands in front of its tile, so it's picked first too.
-fn tile_at(point: Point) -> Int? {
-  opening_at(point) else camera.tile_at(play.shown_tiles, point)
-}
-
-fn opening_at(point: Point) -> Int? { camera.nearest_top(play.game.tiles, @openings, point) }
-
 fn press(event: PointerEvent) {
   if event.button != 0 { return }
   at = point_of(event)
-  play.point_at(tile_at(at))
+  play.point_at(aim.tile_at(@scene, at))
   target = play.pointed else return
   is_molten = play.game.flow.has(target)
   @stroke = Stroke { pointer: event.id, at, to_lift: if is_molten { target } else { none } }
@@ -47,7 +41,7 @@ fn press(event: PointerEvent) {
 
 fn move(event: PointerEvent) {
   at = point_of(event)
-  play.point_at(tile_at(at))
+  play.point_at(aim.tile_at(@scene, at))
   held = @stroke else return
   if held.pointer != event.id { return }
   @stroke = Stroke {
@@ -63,7 +57,8 @@ fn move(event: PointerEvent) {
 fn pour_along(from: Point, to: Point) {
   steps = (from.distance(to) * 8.0).ceil().to_int_clamped(1, 200)
   for step in 1..=steps {
-    if opening_at(from.toward(to, F64(step) / F64(steps))) is some(target) { play.lay(target) }
+    point = from.toward(to, F64(step) / F64(steps))
+    if aim.opening_at(@scene, point) is some(target) { play.lay(target) }
   }
 }
 
