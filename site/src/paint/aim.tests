@@ -1,0 +1,63 @@
+// The pointer picks what's painted under it. The shapes here are measured from the picture, and
+// don't come from the code that they check.
+import math { tau }
+import random { Rng }
+import ../rules/terrain
+import ./camera { top }
+import ./scene { Lens }
+
+// A game of random flows, stopped partway through one of its turns.
+fn random_scene(island: Int, lens: Lens, edit rng: Rng) -> Scene {
+  var game = terrain.new_game(island)
+  for turn in 0..=rng.below(6) {
+    if turn > 0 { expect game.harden() or game.sleep() }
+    for _ in 0..rng.below(400) { _ = game.lay(rng.below(game.tiles.size)) }
+  }
+
+  Scene { lens, tiles: game.tiles, flow: game.flow, openings: game.openings() }
+}
+
+fn in_oval(middle: Point, width: F64, height: F64, edit rng: Rng) -> Point {
+  (bearing, reach) = (rng.float() * tau, rng.float().sqrt() / 2.0)
+  middle.moved(width * reach * bearing.cos(), height * reach * bearing.sin())
+}
+
+// A point in the crater, or on the slopes, which widen from there down to the vent's own top.
+fn on_volcano(base: Point, edit rng: Rng) -> Point {
+  mouth = base.moved(0.0, -0.42)
+  if rng.below(2) == 0 { return in_oval(mouth, 0.5, 0.275, edit rng) }
+  down = rng.float() * 0.54
+  mouth.moved((rng.float() - 0.5) * (0.48 + 0.5 * down / 0.54), down)
+}
+
+// The tile and the middle of each ember.
+fn embers_in(scene: Scene) -> List<(Int, Point)> {
+  rows: List<List<F64>> = [[0.0], [-0.115, 0.115], [-0.23, 0.0, 0.23]]
+  down = if scene.lens is :heights | :ages { 0.22 } else { 0.0 }
+  scene.openings.flat_map(index => {
+    tile = scene.tiles[index]
+    rows[tile.cost() - 1].map(right => (index, top(tile).moved(right, down)))
+  })
+}
+
+test "all of the volcano that no ember covers is the vent" (island: u16, luck: u16, lens: Lens) {
+  var rng = random.new(luck)
+  scene = random_scene(island, lens, edit rng)
+  (vent, embers) = (scene.flow[0], embers_in(scene))
+  for _ in 0..100 {
+    point = on_volcano(top(scene.tiles[vent]), edit rng)
+    if embers.any(((_, middle)) => middle.distance(point) <= 0.133) { continue }
+    expect tile_at(scene, point) == vent and opening_at(scene, point) is none
+  }
+}
+
+test "all of an ember picks its tile" (island: u16, luck: u16, lens: Lens) {
+  var rng = random.new(luck)
+  scene = random_scene(island, lens, edit rng)
+  for (index, middle) in embers_in(scene) {
+    for _ in 0..10 {
+      point = in_oval(middle, 0.266, 0.266, edit rng)
+      expect tile_at(scene, point) == index and opening_at(scene, point) == index
+    }
+  }
+}
