@@ -16,6 +16,8 @@ It's written in Stet, whose pages are experimental, and it has only been tried i
 - **Drag from the volcano to the sea,** or pick the embers one by one, and then **let it harden**.
   A tile of land takes 1 lava, and the sea takes 1 to 3 by its depth. Lava that you don't use is
   lost. Pick a molten tile to lift it. You can undo any move, or sleep through a turn.
+- Wherever the volcano shows, the pointer is on the vent, and neither lays nor lifts. An ember can be
+  picked wherever it's drawn, even over the volcano.
 - A flow leaves bare rock one step higher, so old channels become ridges that push you elsewhere.
 - Plants come back in order. A tile keeps its earlier stages, and is a parent to each of them.
   Nothing grows in the crater.

@@ -48,6 +48,34 @@ pub fn top(tile: Tile) -> Point {
 // The mouth of the cone that stands on the vent.
 pub fn crater(vent: Tile) -> Point { top(vent).moved(0.0, -0.42) }
 
+// The crater is a disc that's squashed to an oval.
+pub const crater_radius = 0.25
+pub const crater_squash = 0.55
+
+// The cone's outline: from the left of its mouth, down around its skirt, and up to the right.
+pub fn cone(vent: Tile) -> List<Point> {
+  skirt = [(-0.49, 0.12), (-0.24, 0.3), (0.04, 0.36), (0.3, 0.27), (0.49, 0.12)].map(
+    ((x, y)) => top(vent).moved(x, y)
+  )
+  [crater(vent).moved(-0.24, 0.0)] + skirt + [crater(vent).moved(0.24, 0.0)]
+}
+
+fn is_on_volcano(vent: Tile, point: Point) -> Bool {
+  mouth = crater(vent)
+  (point.x - mouth.x).hypot((point.y - mouth.y) / crater_squash) <= crater_radius
+    or is_inside(cone(vent), point)
+}
+
+// The outline has to be convex, and to run counterclockwise.
+fn is_inside(outline: [Point], point: Point) -> Bool {
+  for i, from in outline {
+    to = outline[(i + 1) % outline.size]
+    if (to.x - from.x) * (point.y - from.y) > (to.y - from.y) * (point.x - from.x) { return false }
+  }
+
+  true
+}
+
 // A canvas of this size in pixels, with the picture fitted in the middle of it.
 pub data Camera { width: F64, height: F64 }
 
@@ -61,9 +89,10 @@ pub fn Camera.to_picture(self, pixel: Point) -> Point {
   Point { x: (pixel.x - @width / 2.0) / @scale(), y: (pixel.y - @height / 2.0) / @scale() }
 }
 
-// The tile that shows at this point, by its top or its cliff. Later tiles stand in front.
+// The tile that shows at this point, by its top, its cliff or its cone. Later tiles stand in front.
 pub fn tile_at(tiles: [Tile], point: Point) -> Int? {
   tiles.find_last_where(tile => {
+    if tile.is_vent() and is_on_volcano(tile, point) { return true }
     across = (point.x - top(tile).x).abs()
     half_depth = corners[1].y * (1.0 - across)
     across <= 0.5 and top(tile).y - half_depth <= point.y <= foot(tile.place).y + half_depth

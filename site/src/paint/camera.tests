@@ -17,3 +17,14 @@ test "a tall tile hides the one behind it, and open ocean picks nothing" {
   expect tile_at([behind, tower], foot(tower.place)) == 1
   expect tile_at([behind, tower], Point { x: 0.6, y: 0.0 }) is none
 }
+
+test "the cone hides only what it's painted over, and a tall tile in front hides the cone" {
+  behind = Tile { place: Hex { q: 1, r: -1 }, elevation: 7 }
+  vent = Tile { place: Hex { q: 0, r: 0 }, elevation: 7 }
+  ridge = Tile { place: Hex { q: 0, r: 1 }, elevation: 8 }
+  expect tile_at([behind, vent], crater(vent).moved(0.01, -0.13)) == 1
+  expect tile_at([behind, vent], crater(vent).moved(0.01, -0.15)) == 0
+  expect tile_at([behind, vent], crater(vent).moved(0.25, 0.05)) == 1
+  expect tile_at([behind, vent], crater(vent).moved(0.28, 0.05)) == 0
+  expect tile_at([vent, ridge], top(vent).moved(0.3, 0.25)) == 1
+}

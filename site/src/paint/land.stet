@@ -108,17 +108,14 @@ fn paint_ground(pen: Pen, tile: Tile) {
 }
 
 fn paint_cone(pen: Pen, vent: Tile) {
-  (base, mouth) = (top(vent), camera.crater(vent))
-  (left, right) = (mouth.moved(-0.24, 0.0), mouth.moved(0.24, 0.0))
-  skirt = [(-0.49, 0.12), (-0.24, 0.3), (0.04, 0.36), (0.3, 0.27), (0.49, 0.12)].map(
-    ((x, y)) => base.moved(x, y)
-  )
+  (outline, mouth) = (camera.cone(vent), camera.crater(vent))
+  (left, skirt, right) = (outline[0], outline[1..6], outline[6])
   for i, color in ["#9a6a58", "#80544a", "#5f3f3e", "#452f34"] {
     rim = left.toward(right, F64(i) / 4.0)
     brush.polygon(pen, [rim, skirt[i], skirt[i + 1], skirt[4], right], color)
   }
 
-  brush.blob(pen, mouth, 0.25, "#3a2428", squash: 0.55)
+  brush.blob(pen, mouth, camera.crater_radius, "#3a2428", squash: camera.crater_squash)
   brush.blob(pen, mouth, 0.19, "#ff6a1f", squash: 0.5)
   brush.blob(pen, mouth, 0.11, "#ffd45e", squash: 0.5)
 }

@@ -2,22 +2,38 @@
 import browser
 import ../rules/tile { Tile }
 import ./brush { Pen }
-import ./camera { top }
+import ./camera { Point, top }
 import ./scene { Scene }
 
+// An ember swells and shrinks by its pulse, and has a dark rim.
+const ember_radius = 0.075
+const ember_pulse = 0.008
+const ember_rim = 0.05
+
 pub fn paint(pen: Pen, scene: Scene, seconds: F64) {
-  // On a chart, the embers make room for the numbers.
-  drop = if scene.lens.is_chart() { 0.22 } else { 0.0 }
-  for index in scene.openings { paint_embers(pen, scene.tiles[index], drop, seconds) }
+  for index in scene.openings { paint_embers(pen, embers(scene, index), seconds) }
   if scene.pointed is some(index) { paint_outline(pen, scene.tiles[index]) }
 }
 
+// The tile whose ember is painted at this point.
+pub fn ember_at(scene: Scene, point: Point) -> Int? {
+  reach = ember_radius + ember_pulse + ember_rim
+  scene.openings.last_where(index => embers(scene, index).any(it => it.distance(point) <= reach))
+}
+
 // A tile that the lava can run onto has an ember for each measure that it would take.
-fn paint_embers(pen: Pen, tile: Tile, drop: F64, seconds: F64) {
-  radius = 0.075 + 0.008 * (seconds * 4.0).sin()
-  for i in 0..tile.cost() {
-    middle = top(tile).moved(0.23 * (F64(i) - F64(tile.cost() - 1) / 2.0), drop)
-    brush.blob(pen, middle, radius + 0.05, "#2a0f0abb")
+fn embers(scene: Scene, index: Int) -> List<Point> {
+  tile = scene.tiles[index]
+
+  // On a chart, the embers make room for the numbers.
+  drop = if scene.lens.is_chart() { 0.22 } else { 0.0 }
+  List.filled_by(tile.cost(), i => top(tile).moved(0.23 * (F64(i) - F64(tile.cost() - 1) / 2.0), drop))
+}
+
+fn paint_embers(pen: Pen, middles: [Point], seconds: F64) {
+  radius = ember_radius + ember_pulse * (seconds * 4.0).sin()
+  for middle in middles {
+    brush.blob(pen, middle, radius + ember_rim, "#2a0f0abb")
     brush.blob(pen, middle, radius + 0.018, "#ffe9b0")
     brush.blob(pen, middle, radius, "#ff7a1f")
   }
