@@ -1,4 +1,5 @@
 import random
+import ./tile { Tile }
 
 // On every island, the tiles from here on run east from the vent.
 const vent = 81
@@ -29,6 +30,40 @@ test "lifting a tile takes what it fed, and leaves other branches and earlier tu
   journal.lift(vent + 2)
   expect journal.replay().flow == [vent, vent + 1, vent - 1]
   expect journal.replay().history[0].size == 5
+}
+
+// A slow model: the molten tiles that lava can reach from the vent without running uphill.
+fn reachable(tiles: [Tile], molten: [Int]) -> List<Int> {
+  var reached = List<Int>()
+  for _ in 0..=molten.size {
+    reached = molten.filter(to => {
+      (reached + [vent]).any(from => {
+        tiles[from].place.distance(tiles[to].place) == 1
+          and tiles[to].elevation <= max(tiles[from].elevation, 0)
+      })
+    })
+  }
+
+  reached
+}
+
+test "a lift leaves just the other tiles that lava can still reach" (island: u16, luck: u16) {
+  var journal = Journal { island }, rng = random.new(luck)
+  for turn in 0..=rng.below(4) {
+    if turn > 0 {
+      journal.add([if journal.replay().can_harden() { :harden } else { :sleep }])
+    }
+
+    journal.add(List.filled_by(400, _ => Move.lay(rng.below(2 * vent + 1))))
+  }
+
+  game = journal.replay()
+  for target in game.flow[1..] {
+    var lifted = copy journal
+    lifted.lift(target)
+    others = game.flow[1..].filter(index => index != target).sorted()
+    expect lifted.replay().flow[1..].sorted() == reachable(game.tiles, others)
+  }
 }
 
 test "a whole game of random flows agrees with a plain tally of each tile" (
