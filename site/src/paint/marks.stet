@@ -27,7 +27,10 @@ fn embers(scene: Scene, index: Int) -> List<Point> {
 
   // On a chart, the embers make room for the numbers.
   drop = if scene.lens.is_chart() { 0.22 } else { 0.0 }
-  List.filled_by(tile.cost(), i => top(tile).moved(0.23 * (F64(i) - F64(tile.cost() - 1) / 2.0), drop))
+  List.filled_by(
+    tile.cost(),
+    i => top(tile).moved(0.23 * (F64(i) - F64(tile.cost() - 1) / 2.0), drop),
+  )
 }
 
 fn paint_embers(pen: Pen, middles: [Point], seconds: F64) {

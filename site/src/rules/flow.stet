@@ -1,5 +1,5 @@
-// Where lava may run. A flow lists its tiles in the order that they were laid, each by its index
-// among the island's tiles. It may branch.
+// Where lava may run. A flow lists its tiles by their indexes among the island's tiles, each after
+// one that feeds it. It may branch.
 import ./tile { Tile }
 
 pub type Obstacle = off_the_map | already_molten | out_of_touch | uphill | too_little_lava
@@ -10,6 +10,10 @@ pub fn feeds(source: Tile, target: Tile) -> Bool {
   claim if result { source.place.touches(target.place) }
 
   source.place.touches(target.place) and target.height() <= source.height()
+}
+
+pub fn is_fed(tiles: [Tile], flow: [Int], target: Int) -> Bool {
+  flow.any(index => feeds(tiles[index], tiles[target]))
 }
 
 pub spec fn is_on_map(tiles: [Tile], flow: [Int]) -> Bool {
@@ -29,6 +33,13 @@ pub spec fn runs_from_vent(tiles: [Tile], flow: [Int]) -> Bool {
 
 // The vent is already full, so it takes no lava.
 pub fn lava_used(tiles: [Tile], flow: [Int]) -> Int {
+  claim result == lava_in(tiles, flow)
+
+  flow.sum(index => if tiles[index].is_vent() { 0 } else { tiles[index].cost() })
+}
+
+// The same sum for proofs, where it can't overflow.
+pub spec fn lava_in(tiles: [Tile], flow: [Int]) -> Int {
   flow.sum(index => if tiles[index].is_vent() { 0 } else { tiles[index].cost() })
 }
 
@@ -39,7 +50,38 @@ pub fn obstacle(tiles: [Tile], flow: [Int], target: Int, lava_left: Int) -> Obst
   tile = tiles.get(target) else return :off_the_map
   if flow.has(target) { return :already_molten }
   if not flow.any(index => tiles[index].place.touches(tile.place)) { return :out_of_touch }
-  if not flow.any(index => feeds(tiles[index], tile)) { return :uphill }
+  if not is_fed(tiles, flow, target) { return :uphill }
   if tile.cost() > lava_left { return :too_little_lava }
   none
+}
+
+// What's left of the flow without `target`. Its tiles keep their order, except that one has to wait
+// for a tile that feeds it.
+pub fn after_lift(tiles: [Tile], flow: [Int], target: Int) -> List<Int> {
+  proved require runs_from_vent(tiles, flow) and target != flow[0]
+
+  // Lava reaches all that's left from the vent, over the other molten tiles.
+  claim runs_from_vent(tiles, result) and result[0] == flow[0]
+  claim every index in result { flow.has(index) and index != target }
+  claim lava_in(tiles, result) <= lava_in(tiles, flow)
+
+  // No lava that's still fed is thrown away.
+  claim every index in flow {
+    every source in result {
+      if index != target and feeds(tiles[source], tiles[index]) { result.has(index) }
+    }
+  }
+
+  var kept: List<Int> = [flow[0]], waiting = flow[1..].filter(index => index != target)
+  while waiting.find_where(index => is_fed(tiles, kept, index)) is some(at) {
+    invariant runs_from_vent(tiles, kept) and kept[0] == flow[0]
+    invariant every index in kept { flow.has(index) and index != target }
+    invariant every index in waiting { flow.has(index) and index != target }
+    invariant every index in flow { index == target or kept.has(index) or waiting.has(index) }
+    invariant lava_in(tiles, kept) + lava_in(tiles, waiting) <= lava_in(tiles, flow)
+
+    kept.push(waiting.remove(at))
+  }
+
+  kept
 }

@@ -33,3 +33,10 @@ test "land takes one measure of lava, and the sea as many as it's deep" {
   expect obstacle(tiles, [0, 1, 2], 3, 2) == :too_little_lava
   expect reaches_sea(tiles, [0, 1, 2]) and not reaches_sea(tiles, [0, 1])
 }
+
+test "after a lift, a tile comes after the way round that now feeds it" {
+  round = [Hex { q: 0, r: 1 }, Hex { q: 1, r: 1 }].map(place => Tile { place, elevation: 3 })
+  tiles = row([5, 4, 3, -1]) + round
+  expect after_lift(tiles, [0, 1, 2, 3, 4, 5], 1) == [0, 4, 5, 2, 3]
+  expect after_lift(tiles, [0, 1, 2, 3, 4, 5], 4) == [0, 1, 2, 3, 5]
+}

@@ -1,6 +1,6 @@
 // A game, from the first eruption to the last. No other file can change one, so its claims hold
 // whatever the page does.
-import ./flow { Obstacle, lava_used, obstacle, reaches_sea, runs_from_vent }
+import ./flow { Obstacle, after_lift, lava_in, lava_used, obstacle, reaches_sea, runs_from_vent }
 import ./tile { Tile }
 import ./turn { after_turn }
 
@@ -17,7 +17,7 @@ pub type Game {
   claim @tiles.size == @first_tiles.size and @history.size <= @supplies.size
   claim runs_from_vent(@tiles, @flow)
   claim every index in @flow { @tiles[index].height() <= @tiles[@flow[0]].height() }
-  claim lava_used(@tiles, @flow) <= (@supplies.get(@history.size) else 0)
+  claim lava_in(@tiles, @flow) <= (@supplies.get(@history.size) else 0)
   claim every i, tile in @tiles {
     tile.age == turns_since_covered(@history, i, @first_tiles[i].age)
   }
@@ -66,6 +66,24 @@ pub fn Game.lay(edit self, target: Int) -> Bool {
 
   if @obstacle(target) is not none { return false }
   @flow.push(target)
+  true
+}
+
+// Takes a tile out of the flow, along with any that lava can no longer reach. Returns false, and
+// changes nothing, if it's the vent or isn't molten.
+pub fn Game.lift(edit self, target: Int) -> Bool {
+  spec before = old self
+  claim result == (before.flow.has(target) and target != before.flow[0])
+  claim if result {
+    @flow == after_lift(before.tiles, before.flow, target)
+  } else {
+    identical(self, before)
+  }
+
+  claim @tiles == before.tiles and @history == before.history
+
+  if target == @flow[0] or not @flow.has(target) { return false }
+  @flow = after_lift(@tiles, @flow, target)
   true
 }
 

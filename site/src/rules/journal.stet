@@ -35,10 +35,11 @@ pub fn Journal.add(edit self, moves: [Move]) {
 
 pub fn Journal.undo(edit self) { _ = @moves.pop() }
 
-// Takes a tile out of the flow that's being laid, along with any that it was needed to feed.
+// Takes a tile out of the flow that's being laid, along with any that lava can no longer reach.
 pub fn Journal.lift(edit self, target: Int) {
+  var game = @replay()
+  if not game.lift(target) { return }
   turn_start = (@moves.find_last_where(move => move is not :lay(_)) else -1) + 1
-  others = @moves[turn_start..].filter(move => move != :lay(target))
   @moves.truncate(turn_start)
-  @add(others)
+  @add(game.flow[1..].map(index => Move.lay(index)))
 }
