@@ -14,6 +14,15 @@ test "a reload keeps the game, its half-laid flow and its Undo" {
   expect lava_left(tab) == "4 of 8"
 }
 
+test "a game that was saved before lifts were moves still opens" {
+  tab = open_game()
+  moves = `[{"lay":82},{"lay":83},{"lay":84},{"lay":85},"harden",{"lay":80}]`
+  tab.store(:local, "journal", `{"island":1,"moves":` + moves + `}`)
+  tab.reload()
+  expect words(tab, ".timeline h2, .prize-land .tally") == "Turn 2 of 14 | Land × 41"
+  expect lava_left(tab) == "6 of 7"
+}
+
 test "two tabs play one game" {
   (first, second) = (open_game(), open_game())
   pick(first, east[..2])
