@@ -66,6 +66,52 @@ test "a lift leaves just the other tiles that lava can still reach" (island: u16
   }
 }
 
+type Step = lay | lift | harden | sleep | undo | reload
+
+// Most steps lay a tile, so that flows get to the sea.
+const steps = Step.all + List.filled(6, Step.lay)
+
+test "Undo goes back through each game that there has been, one at a time" (
+  island: u16,
+  luck: u16,
+) {
+  var journal = Journal { island }, rng = random.new(luck)
+  var game = journal.replay(), earlier = List<Game>()
+  for _ in 0..40 {
+    step = steps[rng.below(steps.size)]
+
+    // Some of these can't be laid, and some can't be lifted.
+    near = game.flow + game.openings()
+    target = near[rng.below(near.size)]
+    match step {
+      :lay => journal.add([:lay(target)])
+      :lift => journal.lift(target)
+      :harden => journal.add([:harden])
+      :sleep => journal.add([:sleep])
+      :undo => journal.undo()
+      :reload => journal = json.decode<Journal>(json.encode(journal))
+    }
+
+    next = journal.replay()
+    if step == :undo {
+      expect next == (earlier.pop() else game)
+    } else if step == :reload {
+      expect next == game
+    } else if next != game {
+      earlier.push(game)
+    }
+
+    game = next
+  }
+
+  for before in reverse earlier {
+    journal.undo()
+    expect journal.replay() == before
+  }
+
+  expect journal.moves.is_empty()
+}
+
 test "a whole game of random flows agrees with a plain tally of each tile" (
   island: u16,
   luck: u16,
