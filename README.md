@@ -15,7 +15,10 @@ It's written in Stet, whose pages are experimental, and it has only been tried i
 
 - **Drag from the volcano to the sea,** or pick the embers one by one, and then **let it harden**.
   A tile of land takes 1 lava, and the sea takes 1 to 3 by its depth. Lava that you don't use is
-  lost. Pick a molten tile to lift it. You can undo any move, or sleep through a turn.
+  lost. You can also sleep through a turn.
+- Pick a molten tile to lift it. It takes with it just the tiles that lava can no longer reach.
+- You can undo any move, one at a time, across turns and reloads. A lift is one move, and a pick
+  that changes nothing is none.
 - Wherever the volcano shows, the pointer is on the vent, and neither lays nor lifts. An ember can be
   picked wherever it's drawn, even over the volcano.
 - A flow leaves bare rock one step higher, so old channels become ridges that push you elsewhere.
@@ -42,6 +45,8 @@ that return, so it doesn't rule out a panic.
 | Rule | Where |
 |-|-|
 | Lava never runs uphill, and every flow connects to the vent. A flow starts there, and each later tile touches an earlier one that's at least as high. The sea counts as level, whatever its depth. | `Game`, `feeds` |
+| Any molten tile but the vent can be lifted. The flow is then exactly the remaining tiles that lava can reach from the vent without running uphill. | `Game.lift`, `after_lift` |
+| Once a move is in the journal, one Undo gives the journal and the game exactly as they were before it. | `undo_takes_back` |
 | A flow hardens if, and only if, it has reached the sea and the game isn't over. | `Game.harden` |
 | When a turn ends, a plant arrives only where it's next in order, the rock is old enough, and a parent that survived the flow is in range. Outside the crater, it always does arrive there. | `after_turn` |
 | Each tile's age is exactly the turns since it was last covered. One that you've never covered counts on from the age that it began with. | `Game` |
@@ -53,7 +58,10 @@ These are **only tested**:
   lava, and how much a flow raises it.
 - How an island is made, with its first plants, and that its first flow can spare the forest.
 - The score, its forecast, the ranks and the field notes.
-- Undo, saving, the pointer, the keys and what the page shows. The picture is checked at a few pixels.
+- That a move gets into the journal just when it changes the game.
+- That a press on the volcano never changes the flow, and that all of an ember picks its tile.
+- Saving, the buttons, the rest of the pointer, the keys and what the page shows. The picture is
+  checked at a few pixels.
 
 What the sounds are like isn't checked at all.
 

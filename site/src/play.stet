@@ -62,7 +62,7 @@ pub fn lay(target: Int) {
 
 pub fn lift(target: Int) {
   @refusal = none
-  @saved.change(it => it.lift(target))
+  @saved.change(it => it.add([:lift(target)]))
 }
 
 pub fn harden() {

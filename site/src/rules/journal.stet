@@ -4,7 +4,7 @@ import json { Json }
 import ./game { Game }
 import ./terrain
 
-pub type Move = lay(Int) | harden | sleep
+pub type Move = lay(Int) | lift(Int) | harden | sleep
 pub Move is Json
 
 pub data Journal { island: Int, moves: List<Move> = [] }
@@ -14,6 +14,7 @@ pub Journal is Json
 fn make(edit game: Game, move: Move) -> Bool {
   match move {
     :lay(target) => game.lay(target)
+    :lift(target) => game.lift(target)
     :harden => game.harden()
     :sleep => game.sleep()
   }
@@ -35,11 +36,12 @@ pub fn Journal.add(edit self, moves: [Move]) {
 
 pub fn Journal.undo(edit self) { _ = @moves.pop() }
 
-// Takes a tile out of the flow that's being laid, along with any that lava can no longer reach.
-pub fn Journal.lift(edit self, target: Int) {
-  var game = @replay()
-  if not game.lift(target) { return }
-  turn_start = (@moves.find_last_where(move => move is not :lay(_)) else -1) + 1
-  @moves.truncate(turn_start)
-  @add(game.flow[1..].map(index => Move.lay(index)))
+// Either a move leaves no trace, or one Undo gives the game as it was. Only the prover needs this.
+pub fn undo_takes_back(before: Journal, move: Move) -> Bool {
+  claim result
+
+  var journal = copy before
+  journal.add([move])
+  if journal != before { journal.undo() }
+  journal == before and journal.replay() == before.replay()
 }

@@ -9,6 +9,7 @@ fn eastward(count: Size) -> List<Move> { List.filled_by(count, i => Move.lay(ven
 test "a move that's refused isn't written down" {
   var journal = Journal { island: 1 }
   journal.add([:harden, :lay(0), :lay(vent + 1), :lay(vent + 1), :lay(-5)])
+  journal.add([:lift(vent), :lift(vent + 2), :lift(-5)])
   expect journal.moves == [:lay(vent + 1)]
 }
 
@@ -27,7 +28,7 @@ test "undo melts the last flow again, and then takes it back a tile at a time" {
 test "lifting a tile takes what it fed, and leaves other branches and earlier turns" {
   var journal = Journal { island: 1 }
   journal.add(eastward(4) + [:harden] + eastward(3) + [:lay(vent - 1)])
-  journal.lift(vent + 2)
+  journal.add([:lift(vent + 2)])
   expect journal.replay().flow == [vent, vent + 1, vent - 1]
   expect journal.replay().history[0].size == 5
 }
@@ -60,7 +61,7 @@ test "a lift leaves just the other tiles that lava can still reach" (island: u16
   game = journal.replay()
   for target in game.flow[1..] {
     var lifted = copy journal
-    lifted.lift(target)
+    lifted.add([:lift(target)])
     others = game.flow[1..].filter(index => index != target).sorted()
     expect lifted.replay().flow[1..].sorted() == reachable(game.tiles, others)
   }
@@ -85,7 +86,7 @@ test "Undo goes back through each game that there has been, one at a time" (
     target = near[rng.below(near.size)]
     match step {
       :lay => journal.add([:lay(target)])
-      :lift => journal.lift(target)
+      :lift => journal.add([:lift(target)])
       :harden => journal.add([:harden])
       :sleep => journal.add([:sleep])
       :undo => journal.undo()
