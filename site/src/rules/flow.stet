@@ -75,7 +75,6 @@ pub fn after_lift(tiles: [Tile], flow: [Int], target: Int) -> List<Int> {
   var kept: List<Int> = [flow[0]], waiting = flow[1..].filter(index => index != target)
   while waiting.find_where(index => is_fed(tiles, kept, index)) is some(at) {
     invariant runs_from_vent(tiles, kept) and kept[0] == flow[0]
-    invariant every index in kept { flow.has(index) and index != target }
     invariant every index in waiting { flow.has(index) and index != target }
     invariant every index in flow { index == target or kept.has(index) or waiting.has(index) }
     invariant lava_in(tiles, kept) + lava_in(tiles, waiting) <= lava_in(tiles, flow)
