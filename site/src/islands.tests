@@ -1,5 +1,6 @@
 import test_tabs
 import ./player { east, lava_left, open_game, pick, pour, words }
+import ./rules/samples { long_game }
 
 with test_tabs
 
@@ -21,6 +22,21 @@ test "a game that was saved before lifts were moves still opens" {
   tab.reload()
   expect words(tab, ".timeline h2, .prize-land .tally") == "Turn 2 of 14 | Land × 41"
   expect lava_left(tab) == "6 of 7"
+}
+
+// The scores were worked out from the island's first map and the moves, apart from this program.
+test "a long saved game opens with the score that it had after each turn" {
+  tab = open_game()
+  tab.set_reduced_motion(true)
+  tab.store(:local, "journal", long_game)
+  tab.reload()
+  expect words(tab, ".ending h2, .ending p")
+    == "Lichen shore: 300 points"
+      + " | You made 65 tiles of new land, and spared 4 of the 12 tiles of old forest."
+  for turn, total in [162, 172, 216, 205, 217, 232, 269, 231, 271, 289, 253, 278, 303, 308, 300] {
+    tab.type("Look back", "{turn}")
+    expect words(tab, ".total") == "{total}"
+  }
 }
 
 test "two tabs play one game" {

@@ -1,4 +1,5 @@
 import random
+import ./samples { chart, long_game }
 import ./tile { Tile }
 
 // On every island, the tiles from here on run east from the vent.
@@ -135,4 +136,34 @@ test "a whole game of random flows agrees with a plain tally of each tile" (
   }
 
   expect game.is_over()
+}
+
+// If this fails, people's saved games would now open differently.
+test "a long saved game still ends on the same island" {
+  game = json.decode<Journal>(long_game).replay()
+  expect game.is_over()
+  expect chart(game.tiles) == """
+                            ~3    ~3    ~3    1l2   ~3    ~3
+                   ~2    ~2    1s7   1s7   1l2   1l2   ~3    ~3    ~3
+                ~2    ~2    ~2    1s7   1s7   1l2   1l2   ~2    ~2    ~2
+             1s11  1s11  1s11  1s11  3s7   2t14  1l2   1t13  1t13  ~2    ~2
+          1s10  ~1    1l1   1l1   3s7   2t14  3l2   ~1    1t13  ~1    ~1    ~2
+       1s10  1s10  1l1   1l1   3l1   6s7   6l2   5l2   1T114 1t13  ~1    ~2    ~2
+    ~2    1s10  1l1   1t10  4l1   5l1   8s7   6l2   4t9   2T114 1t13  1t9   1s9   ~3
+       ~2    1t10  1t10  2t20  4t20  7l1   7.0   7.0   4t9   4t9   1t9   1s9   ~2
+    ~3    ~2    ~2    1s6   2t16  6s6   7f3   8.0   7.0   5f4   2f4   1f4   1f4   ~3
+       ~3    ~2    1s6   2s6   3s6   5f3   3T114 4s8   4.0   2t18  1f4   1f4   ~3
+          ~3    1s6   1s6   1s12  1s12  2f3   2T114 3s8   4.0   1.0   1.0   ~3
+             1f6   1s6   ~2    1s12  1f3   1f3   1s8   1s8   1s8   1.0   1.0
+                ~3    ~3    ~2    1f3   1f3   1s8   1s8   ~2    ~2    ~3
+                   ~3    ~3    1f3   1f3   ~1    1s8   ~2    ~2    ~3
+                            ~3    ~2    ~2    ~2    ~2    ~2
+    """
+}
+
+test "each move of that game is still allowed, and is saved as it was" {
+  saved = json.decode<Journal>(long_game)
+  var journal = Journal { island: saved.island }
+  journal.add(saved.moves)
+  expect json.encode(journal) == long_game
 }

@@ -1,6 +1,11 @@
-// Small islands for the tests of the rules, and a way to write a whole one down.
+// Islands and a saved game for the tests, and a way to write a whole island down.
 import ./hex { Hex }
 import ./tile { Cover, Tile }
+
+// A whole game on island 2027, as the page saves it, with a line for each turn. It has branches,
+// lifts, and a sleep that drops a flow.
+const long_game_file: [u8] = embed "long_game.json"
+pub const long_game = long_game_file.utf8_lossy().replace("\n", "")
 
 // A row of bare tiles that runs east from the vent, so that a tile's index is its distance.
 pub fn row(elevations: [Int]) -> List<Tile> {
