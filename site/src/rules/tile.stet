@@ -12,6 +12,15 @@ pub table Cover | label: Str   | stage: Int | min_age: Int | range: Int {
   old_forest    | "Old forest" | 4          | 9            | 1
 }
 
+// The claims about growth use this table's columns, so this ties those to README.md's figures.
+pub proof fn plants_need_what_players_are_told() {
+  claim Cover.bare.stage == 0 and Cover.old_forest.stage == 4
+  claim (Cover.lichen.stage, Cover.lichen.min_age, Cover.lichen.range) == (1, 1, 4)
+  claim (Cover.ferns.stage, Cover.ferns.min_age, Cover.ferns.range) == (2, 3, 3)
+  claim (Cover.shrubs.stage, Cover.shrubs.min_age, Cover.shrubs.range) == (3, 6, 2)
+  claim (Cover.trees.stage, Cover.trees.min_age, Cover.trees.range) == (4, 9, 1)
+}
+
 // The plants that spread, in the order of their coming. Old forest is only ever inherited.
 pub const plants: List<Cover> = [:lichen, :ferns, :shrubs, :trees]
 

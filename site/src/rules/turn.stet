@@ -1,5 +1,6 @@
 // What a turn does to the island: the lava hardens, the rest of the rock ages, and plants spread.
-import ./growth { grow, may_arrive }
+import ./growth { grow }
+import ./hex { steps_between }
 import ./tile { Cover, Tile }
 
 // Lava leaves bare rock, one step higher than what it ran over. The crater keeps its height, so a
@@ -24,6 +25,24 @@ pub fn survivors(tiles: [Tile], flow: [Int]) -> List<Tile> {
 // The island once the flow has cooled, and before anything has grown.
 fn cooled(tiles: [Tile], flow: [Int]) -> List<Tile> {
   List.filled_by(tiles.size, i => if flow.has(i) { buried(tiles[i]) } else { aged(tiles[i]) })
+}
+
+// A plant is due on spared land outside the crater if it's the next in order, the rock will be old
+// enough when the turn ends, and a parent that the flow spares is in range. This looks at the
+// island before the turn, and calls none of the code that it judges.
+pub spec fn is_due(tiles: [Tile], flow: [Int], index: Int, plant: Cover) -> Bool {
+  tile = tiles[index]
+  not flow.has(index)
+    and tile.elevation > 0
+    and (tile.place.q, tile.place.r) != (0, 0)
+    and plant != :old_forest
+    and plant.stage == tile.cover.stage + 1
+    and tile.age + 1 >= plant.min_age
+    and any j, parent in tiles {
+      not flow.has(j)
+        and parent.cover.stage >= plant.stage
+        and steps_between(parent.place, tile.place) <= plant.range
+    }
 }
 
 // The flow is empty for a turn in which the volcano sleeps.
@@ -51,23 +70,14 @@ pub fn after_turn(tiles: [Tile], flow: [Int]) -> List<Tile> {
     (result[i].cover == :old_forest) == (tile.cover == :old_forest and not flow.has(i))
   }
 
-  // A new plant is the next in order, on rock that's old enough, with a surviving parent in range.
-  claim every i, tile in result {
-    if not flow.has(i) and tile.cover != tiles[i].cover {
-      tile.cover.stage == tiles[i].cover.stage + 1
-        and tile.age >= tile.cover.min_age
-        and any j, parent in tiles {
-          not flow.has(j)
-            and parent.cover.stage >= tile.cover.stage
-            and parent.place.distance(tile.place) <= tile.cover.range
-        }
-    }
+  // A plant arrives only where it's due, and it always does arrive there.
+  claim every i, tile in tiles {
+    flow.has(i) or result[i].cover == tile.cover or is_due(tiles, flow, i, result[i].cover)
   }
 
-  // And the next plant never fails to arrive where it may.
-  claim every i, tile in cooled(tiles, flow) {
+  claim every i in 0..tiles.size {
     every plant: Cover {
-      if may_arrive(cooled(tiles, flow), tile, plant) { result[i].cover == plant }
+      if is_due(tiles, flow, i, plant) { result[i].cover == plant }
     }
   }
 
