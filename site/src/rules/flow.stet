@@ -9,6 +9,11 @@ pub fn feeds(source: Tile, target: Tile) -> Bool {
   claim if result and target.elevation > 0 { target.elevation <= source.elevation }
   claim if result { source.place.touches(target.place) }
 
+  // Nothing else stops it, and the sea is level whatever its depth.
+  claim if source.place.touches(target.place) {
+    result == (target.elevation <= 0 or target.elevation <= source.elevation)
+  }
+
   source.place.touches(target.place) and target.height() <= source.height()
 }
 

@@ -39,11 +39,19 @@ pub fn Tile.is_land(self) -> Bool { @elevation > 0 }
 
 pub fn Tile.is_sea(self) -> Bool { not @is_land() }
 
-pub fn Tile.is_vent(self) -> Bool { @place == hex.center }
+pub fn Tile.is_vent(self) -> Bool {
+  claim result == (@place.q == 0 and @place.r == 0)
+
+  @place == hex.center
+}
 
 // The height at which lava crosses this tile. It fills the sea to the surface before it moves on,
 // so the whole sea is level.
 pub fn Tile.height(self) -> Int { max(@elevation, 0) }
 
 // How much lava it takes to cover this tile.
-pub fn Tile.cost(self) -> Int { max(-@elevation, 1) }
+pub fn Tile.cost(self) -> Int {
+  claim result == if @elevation < 0 { -@elevation } else { 1 }
+
+  max(-@elevation, 1)
+}

@@ -54,7 +54,20 @@ pub fn after_turn(tiles: [Tile], flow: [Int]) -> List<Tile> {
   }
 
   // Land is never lost, and only lava makes more.
-  claim every i, tile in tiles { result[i].is_land() == (tile.is_land() or flow.has(i)) }
+  claim every i, tile in tiles {
+    (result[i].elevation > 0) == (tile.elevation > 0 or flow.has(i))
+  }
+
+  // Lava makes land of height 1 from the sea, and raises any land but the crater by one step.
+  claim every i, tile in tiles {
+    if flow.has(i) and tile.elevation <= 0 { result[i].elevation == 1 }
+  }
+
+  claim every i, tile in tiles {
+    if flow.has(i) and tile.elevation > 0 {
+      result[i].elevation - tile.elevation == if tile.is_vent() { 0 } else { 1 }
+    }
+  }
 
   // Nothing survives the lava, and it harms nothing that it doesn't cover.
   claim every i, tile in tiles {
