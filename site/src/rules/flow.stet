@@ -25,6 +25,8 @@ pub spec fn is_on_map(tiles: [Tile], flow: [Int]) -> Bool {
   every index in flow { 0 <= index < tiles.size }
 }
 
+pub spec fn has_no_tile_twice(flow: [Int]) -> Bool { flow.all_distinct(index => index) }
+
 // A flow starts at the vent, and each later tile is fed by an earlier one. So every tile is joined
 // to the vent by a chain of lava that never climbs.
 pub spec fn runs_from_vent(tiles: [Tile], flow: [Int]) -> Bool {
@@ -63,11 +65,12 @@ pub fn obstacle(tiles: [Tile], flow: [Int], target: Int, lava_left: Int) -> Obst
 // What's left of the flow without `target`. Its tiles keep their order, except that one has to wait
 // for a tile that feeds it.
 pub fn after_lift(tiles: [Tile], flow: [Int], target: Int) -> List<Int> {
-  proved require runs_from_vent(tiles, flow) and target != flow[0]
+  proved require runs_from_vent(tiles, flow) and has_no_tile_twice(flow) and target != flow[0]
 
   // Lava reaches all that's left from the vent, over the other molten tiles.
   claim runs_from_vent(tiles, result) and result[0] == flow[0]
   claim every index in result { flow.has(index) and index != target }
+  claim has_no_tile_twice(result)
   claim lava_in(tiles, result) <= lava_in(tiles, flow)
 
   // No lava that's still fed is thrown away.
@@ -82,6 +85,8 @@ pub fn after_lift(tiles: [Tile], flow: [Int], target: Int) -> List<Int> {
     invariant runs_from_vent(tiles, kept) and kept[0] == flow[0]
     invariant every index in waiting { flow.has(index) and index != target }
     invariant every index in flow { index == target or kept.has(index) or waiting.has(index) }
+    invariant has_no_tile_twice(kept) and has_no_tile_twice(waiting)
+    invariant every index in waiting { not kept.has(index) }
     invariant lava_in(tiles, kept) + lava_in(tiles, waiting) <= lava_in(tiles, flow)
 
     kept.push(waiting.remove(at))

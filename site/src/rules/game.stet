@@ -1,6 +1,9 @@
 // A game, from the first eruption to the last. No other file can change one, so its claims hold
 // whatever the page does.
-import ./flow { Obstacle, after_lift, lava_in, lava_used, obstacle, reaches_sea, runs_from_vent }
+import ./flow {
+  Obstacle, after_lift, has_no_tile_twice, lava_in, lava_used, obstacle, reaches_sea,
+  runs_from_vent,
+}
 import ./tile { Tile }
 import ./turn { after_turn }
 
@@ -16,11 +19,17 @@ pub type Game {
 }
   claim @tiles.size == @first_tiles.size and @history.size <= @supplies.size
   claim runs_from_vent(@tiles, @flow)
+  claim has_no_tile_twice(@flow)
   claim every index in @flow { @tiles[index].height() <= @tiles[@flow[0]].height() }
   claim lava_in(@tiles, @flow) <= (@supplies.get(@history.size) else 0)
   claim every i, tile in @tiles {
     tile.age == turns_since_covered(@history, i, @first_tiles[i].age)
   }
+  // No move changes how the game began, or a turn that's over.
+  claim every method {
+    @first_tiles == old @first_tiles and @supplies == old @supplies
+  }
+  claim every method { @history.starts_with(old @history) }
 
 // Counts back through the turns until it meets a flow that covered the tile.
 spec fn turns_since_covered(history: [List<Int>], index: Int, first_age: Int) -> Int {
@@ -31,6 +40,7 @@ spec fn turns_since_covered(history: [List<Int>], index: Int, first_age: Int) ->
 
 pub fn Game.new(tiles: [Tile], supplies: [Size]) -> Game {
   claim result.tiles == tiles and result.history.is_empty()
+  claim result.first_tiles == tiles and result.supplies == supplies and result.flow.size == 1
 
   vent = tiles.find_where(tile => tile.is_vent()) else panic("the island has no vent")
   Game { first_tiles: tiles, tiles, supplies, history: [], flow: [vent] }
@@ -98,6 +108,8 @@ pub fn Game.harden(edit self) -> Bool {
     identical(self, before)
   }
 
+  claim if result { @flow == [before.flow[0]] }
+
   if not @can_harden() { return false }
   @end_turn(copy @flow)
   true
@@ -112,6 +124,8 @@ pub fn Game.sleep(edit self) -> Bool {
   } else {
     identical(self, before)
   }
+
+  claim if result { @flow == [before.flow[0]] }
 
   if @is_over() { return false }
   @end_turn([])
