@@ -5,7 +5,7 @@ import ./flow {
   runs_from_vent,
 }
 import ./tile { Tile }
-import ./turn { after_turn }
+import ./turn { after_turn, next_island }
 
 pub type Game {
   pub readonly first_tiles: List<Tile>,
@@ -25,6 +25,8 @@ pub type Game {
   claim every i, tile in @tiles {
     tile.age == turns_since_covered(@history, i, @first_tiles[i].age)
   }
+  // This held after every earlier turn too, so tiles_after gives the island as it really stood.
+  claim @tiles == island_after(@first_tiles, @history)
   // No move changes how the game began, or a turn that's over.
   claim every method {
     @first_tiles == old @first_tiles and @supplies == old @supplies
@@ -36,6 +38,14 @@ spec fn turns_since_covered(history: [List<Int>], index: Int, first_age: Int) ->
   latest = history.last() else return first_age
   if latest.has(index) { return 0 }
   1 + turns_since_covered(history[..history.size - 1], index, first_age)
+}
+
+// The island once these flows have had their turns.
+spec fn island_after(first_tiles: [Tile], history: [List<Int>]) -> [Tile] {
+  claim result.size == first_tiles.size
+
+  latest = history.last() else return first_tiles
+  next_island(island_after(first_tiles, history[..history.size - 1]), latest)
 }
 
 pub fn Game.new(tiles: [Tile], supplies: [Size]) -> Game {
@@ -142,6 +152,8 @@ fn Game.end_turn(edit self, take covered: List<Int>) {
 
 // The island as it stood after this many turns.
 pub fn Game.tiles_after(self, turns: Int) -> List<Tile> {
+  claim result == island_after(@first_tiles, @history[..turns])
+
   var tiles = @first_tiles
   for covered in @history[..turns] { tiles = after_turn(tiles, covered) }
   tiles

@@ -45,8 +45,29 @@ pub spec fn is_due(tiles: [Tile], flow: [Int], index: Int, plant: Cover) -> Bool
     }
 }
 
+// A whole turn, for proofs about many of them, which need one that can't overflow.
+pub spec fn next_island(tiles: [Tile], flow: [Int]) -> [Tile] {
+  range_list(0, tiles.size).map(index => next_tile(tiles, flow, index))
+}
+
+spec fn next_tile(tiles: [Tile], flow: [Int], index: Int) -> Tile {
+  tile = tiles[index]
+  if not flow.has(index) {
+    arrival = Cover.all.first_where(plant => is_due(tiles, flow, index, plant))
+    return Tile { ..tile, age: one_more(tile.age), cover: arrival else tile.cover }
+  }
+
+  rock = Tile { ..tile, age: 0, cover: :bare }
+  if tile.elevation <= 0 { return Tile { ..rock, elevation: 1 } }
+  if tile.is_vent() { rock } else { Tile { ..rock, elevation: one_more(tile.elevation) } }
+}
+
+// A Tile has to hold the result. At that limit after_turn panics, so no claim rests on it.
+spec fn one_more(number: Int) -> Int { min(number + 1, Int.max_value()) }
+
 // The flow is empty for a turn in which the volcano sleeps.
 pub fn after_turn(tiles: [Tile], flow: [Int]) -> List<Tile> {
+  claim result == next_island(tiles, flow)
   claim result.size == tiles.size
   claim every i, tile in tiles { result[i].place == tile.place }
   claim every i, tile in tiles {
