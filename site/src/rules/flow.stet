@@ -1,6 +1,6 @@
 // Where lava may run. A flow lists its tiles by their indexes among the island's tiles, each after
 // one that feeds it. It may branch.
-import ./tile { Tile }
+import ./tile { Tile, lava_for }
 
 pub type Obstacle = off_the_map | already_molten | out_of_touch | uphill | too_little_lava
 
@@ -38,6 +38,14 @@ pub spec fn runs_from_vent(tiles: [Tile], flow: [Int]) -> Bool {
     }
 }
 
+// What every flow that has hardened was like, on the island as it stood then.
+pub spec fn may_harden(tiles: [Tile], flow: [Int], supply: Int) -> Bool {
+  runs_from_vent(tiles, flow)
+    and has_no_tile_twice(flow)
+    and lava_in(tiles, flow) <= supply
+    and any index in flow { tiles[index].elevation <= 0 }
+}
+
 // The vent is already full, so it takes no lava.
 pub fn lava_used(tiles: [Tile], flow: [Int]) -> Int {
   claim result == lava_in(tiles, flow)
@@ -47,7 +55,7 @@ pub fn lava_used(tiles: [Tile], flow: [Int]) -> Int {
 
 // The same sum for proofs, where it can't overflow.
 pub spec fn lava_in(tiles: [Tile], flow: [Int]) -> Int {
-  flow.sum(index => if tiles[index].is_vent() { 0 } else { tiles[index].cost() })
+  flow.sum(index => if tiles[index].is_vent() { 0 } else { lava_for(tiles[index]) })
 }
 
 pub fn reaches_sea(tiles: [Tile], flow: [Int]) -> Bool { flow.any(index => tiles[index].is_sea()) }

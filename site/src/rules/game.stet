@@ -1,10 +1,10 @@
 // A game, from the first eruption to the last. No other file can change one, so its claims hold
 // whatever the page does.
 import ./flow {
-  Obstacle, after_lift, has_no_tile_twice, lava_in, lava_used, obstacle, reaches_sea,
+  Obstacle, after_lift, has_no_tile_twice, lava_in, lava_used, may_harden, obstacle, reaches_sea,
   runs_from_vent,
 }
-import ./tile { Tile }
+import ./tile { Tile, lava_for }
 import ./turn { after_turn, next_island }
 
 pub type Game {
@@ -27,6 +27,10 @@ pub type Game {
   }
   // This held after every earlier turn too, so tiles_after gives the island as it really stood.
   claim @tiles == island_after(@first_tiles, @history)
+  claim every turn, covered in @history {
+    covered.is_empty()
+      or may_harden(island_after(@first_tiles, @history[..turn]), covered, @supplies[turn])
+  }
   // No move changes how the game began, or a turn that's over.
   claim every method {
     @first_tiles == old @first_tiles and @supplies == old @supplies
@@ -79,7 +83,7 @@ pub fn Game.lay(edit self, target: Int) -> Bool {
   claim result
     == (0 <= target < before.tiles.size
       and not before.flow.has(target)
-      and before.tiles[target].cost() <= before.lava_left()
+      and lava_for(before.tiles[target]) <= before.lava_left()
       and any source in before.flow { flow.feeds(before.tiles[source], before.tiles[target]) })
   claim @flow == if result { before.flow + [target] } else { before.flow }
   claim @tiles == before.tiles and @history == before.history
@@ -144,6 +148,7 @@ pub fn Game.sleep(edit self) -> Bool {
 
 fn Game.end_turn(edit self, take covered: List<Int>) {
   require not @is_over()
+  proved require covered.is_empty() or may_harden(@tiles, covered, @supply())
 
   @tiles = after_turn(@tiles, covered)
   @history.push(covered)

@@ -51,7 +51,12 @@ pub fn Tile.height(self) -> Int { max(@elevation, 0) }
 
 // How much lava it takes to cover this tile.
 pub fn Tile.cost(self) -> Int {
-  claim result == if @elevation < 0 { -@elevation } else { 1 }
+  claim result == lava_for(self)
 
   max(-@elevation, 1)
+}
+
+// Land takes one measure, and the sea as many as it's deep.
+pub spec fn lava_for(tile: Tile) -> Int {
+  if tile.elevation < 0 { -tile.elevation } else { 1 }
 }
