@@ -60,31 +60,53 @@ pub fn Game.new(tiles: [Tile], supplies: [Size]) -> Game {
   Game { first_tiles: tiles, tiles, supplies, history: [], flow: [vent] }
 }
 
-pub fn Game.is_over(self) -> Bool { @history.size == @supplies.size }
+pub fn Game.is_over(self) -> Bool {
+  claim result == (@supplies.get(@history.size) is none)
+
+  @history.size == @supplies.size
+}
 
 pub fn Game.supply(self) -> Int { @supplies.get(@history.size) else 0 }
 
-pub fn Game.lava_left(self) -> Int { @supply() - lava_used(@tiles, @flow) }
+pub fn Game.lava_left(self) -> Int {
+  claim result + lava_in(@tiles, @flow) == (@supplies.get(@history.size) else 0)
+  claim result >= 0
+
+  @supply() - lava_used(@tiles, @flow)
+}
+
+// Lava may run onto any tile that it feeds and doesn't cover yet, if there's enough of it.
+pub spec fn may_lay(game: Game, target: Int) -> Bool {
+  0 <= target < game.tiles.size
+    and not game.flow.has(target)
+    and lava_for(game.tiles[target]) <= game.lava_left()
+    and any source in game.flow { flow.feeds(game.tiles[source], game.tiles[target]) }
+}
 
 pub fn Game.obstacle(self, target: Int) -> Obstacle? {
+  claim (result is none) == may_lay(self, target)
+
   obstacle(@tiles, @flow, target, @lava_left())
 }
 
 // The tiles that the flow could run onto next.
 pub fn Game.openings(self) -> List<Int> {
+  claim every target: Int { result.has(target) == may_lay(self, target) }
+
   List.filled_by(@tiles.size, index => index).filter(index => @obstacle(index) is none)
 }
 
-pub fn Game.can_harden(self) -> Bool { not @is_over() and reaches_sea(@tiles, @flow) }
+pub fn Game.can_harden(self) -> Bool {
+  claim result == (not @is_over() and any index in @flow { @tiles[index].elevation <= 0 })
+
+  not @is_over() and reaches_sea(@tiles, @flow)
+}
 
 // Runs the flow onto one more tile. Returns false, and changes nothing, if it can't go there.
 pub fn Game.lay(edit self, target: Int) -> Bool {
   spec before = old self
-  claim result
-    == (0 <= target < before.tiles.size
-      and not before.flow.has(target)
-      and lava_for(before.tiles[target]) <= before.lava_left()
-      and any source in before.flow { flow.feeds(before.tiles[source], before.tiles[target]) })
+  claim result == may_lay(before, target)
+  claim if before.is_over() { not result }
   claim @flow == if result { before.flow + [target] } else { before.flow }
   claim @tiles == before.tiles and @history == before.history
 
