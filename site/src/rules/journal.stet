@@ -1,7 +1,7 @@
 // A game as the list of its moves. The page keeps only this, and gets the game by playing it again,
 // so that neither Undo nor a doctored save can make an island that breaks the rules.
 import json { Json }
-import ./game { Game }
+import ./game { Game, may_lay }
 import ./terrain
 
 pub type Move = lay(Int) | lift(Int) | harden | sleep
@@ -12,6 +12,15 @@ pub Journal is Json
 
 // Returns false if the rules refuse the move.
 fn make(edit game: Game, move: Move) -> Bool {
+  spec before = old game
+  claim if result { game != before } else { identical(game, before) }
+  claim result == match move {
+    :lay(target) => may_lay(before, target)
+    :lift(target) => before.flow.has(target) and target != before.flow[0]
+    :harden => before.can_harden()
+    :sleep => not before.is_over()
+  }
+
   match move {
     :lay(target) => game.lay(target)
     :lift(target) => game.lift(target)
@@ -20,21 +29,65 @@ fn make(edit game: Game, move: Move) -> Bool {
   }
 }
 
-pub fn Journal.replay(self) -> Game {
-  var game = terrain.new_game(@island)
-  for move in @moves { _ = make(edit game, move) }
+fn after_moves(take game: Game, moves: [Move]) -> Game {
+  for move in moves { _ = make(edit game, move) }
   game
+}
+
+pub fn Journal.replay(self) -> Game {
+  claim if @moves.is_empty() { result == terrain.new_game(@island) }
+
+  after_moves(terrain.new_game(@island), @moves)
+}
+
+// Later moves don't affect how the earlier ones play.
+proof fn begins_alike(start: Game, moves: [Move], more: [Move], count: Int) {
+  require more.starts_with(moves) and 0 <= count <= moves.size
+  require after_moves.given(start, moves).reaches(count)
+
+  claim identical(
+    after_moves.given(start, more).after(count).game,
+    after_moves.given(start, moves).after(count).game,
+  )
+
+  if count > 0 { begins_alike(start, moves, more, count - 1) }
 }
 
 // Adds those of the moves that the rules allow.
 pub fn Journal.add(edit self, moves: [Move]) {
+  claim @island == old @island and @moves.starts_with(old @moves)
+
   var game = @replay()
   for move in moves {
     if make(edit game, move) { @moves.push(move) }
   }
 }
 
-pub fn Journal.undo(edit self) { _ = @moves.pop() }
+pub fn Journal.undo(edit self) {
+  claim @island == old @island and @moves == (old @moves)[..max(old @moves.size - 1, 0)]
+
+  _ = @moves.pop()
+}
+
+// A move is written down just when it changes the game, and the journal then plays as the game with
+// that move made. Only the prover needs this.
+pub fn add_writes_down(before: Journal, move: Move) -> Bool {
+  claim result
+
+  var game = before.replay(), journal = copy before
+  is_made = make(edit game, move)
+  journal.add([move])
+  prove is_made == (game != before.replay())
+  prove journal.moves == if is_made { before.moves + [move] } else { before.moves }
+  if game == before.replay() { return journal == before }
+  proof begins_alike(
+    terrain.new_game(before.island),
+    before.moves,
+    journal.moves,
+    before.moves.size,
+  )
+  journal.moves == before.moves + [move] and journal.replay() == game
+}
 
 // Either a move leaves no trace, or one Undo gives the game as it was. Only the prover needs this.
 pub fn undo_takes_back(before: Journal, move: Move) -> Bool {
