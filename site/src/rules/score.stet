@@ -1,5 +1,6 @@
 // What an island is worth: its size, its old forest, and the wildlife that comes where several
 // stages of growth stand side by side.
+import ./hex { steps_between }
 import ./tile { Tile, plants }
 
 pub table Prize | label: Str      | points: Int | rule: Str {
@@ -9,8 +10,24 @@ pub table Prize | label: Str      | points: Int | rule: Str {
   honeycreepers | "Honeycreepers" | 6           | "where all four stages meet"
 }
 
+// README.md's scoring, written out apart from the code and its table.
+spec fn worth(tiles: [Tile]) -> Int {
+  2 * tiles.count(tile => tile.elevation > 0)
+    + 5 * tiles.count(tile => tile.cover == :old_forest)
+    + 2 * tiles.count(tile => tile.cover != :bare and stages_around(tiles, tile) == 3)
+    + 6 * tiles.count(tile => tile.cover != :bare and stages_around(tiles, tile) == 4)
+}
+
+spec fn stages_around(tiles: [Tile], tile: Tile) -> Int {
+  [1, 2, 3, 4].count(stage => any other in tiles {
+    other.cover.stage == stage and steps_between(other.place, tile.place) <= 1
+  })
+}
+
 // How many of the four stages grow on this tile and the six around it.
 pub fn variety(tiles: [Tile], tile: Tile) -> Int {
+  claim result == stages_around(tiles, tile)
+
   around = tiles.filter(other => other.place.distance(tile.place) <= 1)
   plants.count(plant => around.any(other => other.cover.stage == plant.stage))
 }
@@ -34,7 +51,11 @@ pub fn count(tiles: [Tile], prize: Prize) -> Int {
   }
 }
 
-pub fn total(tiles: [Tile]) -> Int { Prize.all.sum(prize => count(tiles, prize) * prize.points) }
+pub fn total(tiles: [Tile]) -> Int {
+  claim result == worth(tiles)
+
+  Prize.all.sum(prize => count(tiles, prize) * prize.points)
+}
 
 // Flows laid at random score about 300, and a search that looks ahead scores about 420.
 pub table Rank | title: Str           | from: Int {
