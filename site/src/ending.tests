@@ -1,5 +1,6 @@
 import test_tabs { BrowserTab, wait }
 import ./player { color_of, east, lava_left, open_game, pick, point, pour, words }
+import ./rules/samples { long_game }
 
 with test_tabs
 
@@ -31,6 +32,17 @@ test "the best score is that of a finished game, and a worse ending doesn't repl
   expect words(tab, ".ending h2, .best") == "Lonely cinder: 129 points | Best 142"
   expect words(tab, ".ending p")
     == "You made 2 tiles of new land, and spared 9 of the 12 tiles of old forest."
+}
+
+test "an ending doesn't replace a better score that another tab has just saved" {
+  tab = open_game()
+  tab.store(:local, "journal", long_game)
+  tab.click("Undo")
+  (other, best) = each(("299", "Best 300"), ("301", "Best 301"))
+  tab.store(:local, "best-score", other, is_heard: false)
+  tab.click("Let it harden")
+  tab.reload()
+  expect words(tab, ".best") == best
 }
 
 test "looking back shows the island and its score as they were, until the game goes on" {

@@ -1,4 +1,4 @@
-import test_tabs
+import test_tabs { css }
 import ./player { east, lava_left, open_game, pick, pour, words }
 import ./rules/samples { long_game }
 
@@ -36,6 +36,8 @@ test "a long saved game opens with the score that it had after each turn" {
   for turn, total in [162, 172, 216, 205, 217, 232, 269, 231, 271, 289, 253, 278, 303, 308, 300] {
     tab.type("Look back", "{turn}")
     expect words(tab, ".total") == "{total}"
+    expect tab.texts(css(".points")).sum(points => points.to_int() else panic("not a number"))
+      == total
   }
 }
 
@@ -52,6 +54,20 @@ test "a move that crosses another tab's is added to it" {
   tab.store(:local, "journal", `{"island":1,"moves":["sleep"]}`, is_heard: false)
   pick(tab, [(1, 0)])
   expect lava_left(tab) == "6 of 7"
+}
+
+test "a lift, a turn's end and an Undo that cross another tab's move all start from that move" {
+  tab = open_game()
+  pick(tab, [(1, 0)])
+  other = `{"island":1,"moves":[{"lay":82},{"lay":80}]}`
+  tab.store(:local, "journal", other, is_heard: false)
+  (deed, moves) = each(
+    ("lift", `{"lay":82},{"lay":80},{"lift":82}`),
+    ("Sleep", `{"lay":82},{"lay":80},"sleep"`),
+    ("Undo", `{"lay":82}`),
+  )
+  if deed == "lift" { pick(tab, [(1, 0)]) } else { tab.click(deed) }
+  expect tab.stored(:local, "journal") == `{"island":1,"moves":[` + moves + `]}`
 }
 
 test "a doctored or damaged save gains nothing" {
@@ -83,6 +99,18 @@ test "a new island warns first, needs a number, and starts afresh" {
   tab.click("Restart island 42")
   expect words(tab, ".island-number, .timeline h2") == "Island 42 | Turn 1 of 14"
   expect tab.is_disabled("Undo")
+}
+
+test "the last island can be chosen, and that keeps the best score but not the last refusal" {
+  tab = open_game()
+  tab.store(:local, "best-score", "300")
+  pick(tab, [(3, 0)])
+  expect words(tab, ".advice") == "Lava has to get there from the vent. Follow the embers."
+  tab.click("New island")
+  tab.type("Island number", "99999")
+  tab.click("Begin")
+  expect words(tab, ".island-number, .best") == "Island 99999 | Best 300"
+  expect words(tab, ".advice") == "Drag from the volcano to the sea, or pick the embers one by one."
 }
 
 test "the game can be played when nothing can be saved" {

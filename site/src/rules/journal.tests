@@ -14,6 +14,12 @@ test "a move that's refused isn't written down" {
   expect journal.moves == [:lay(vent + 1)]
 }
 
+test "any save at all opens, and plays as its allowed moves alone would" (saved: Journal) {
+  var allowed = Journal { island: saved.island }
+  allowed.add(saved.moves)
+  expect saved.replay() == allowed.replay()
+}
+
 test "undo melts the last flow again, and then takes it back a tile at a time" {
   var journal = Journal { island: 1 }
   journal.add(eastward(4))
