@@ -11,6 +11,7 @@ fn notes_on(tab: BrowserTab, q: Int, r: Int) -> Text {
 test "the notes follow a tile from sea to lava to lichen" {
   tab = open_game()
   expect notes_on(tab, 6, 0) == "Deep water | Depth 3 | It takes 3 lava to make land here."
+  expect notes_on(tab, 5, 0) == "Open water | Depth 2 | It takes 2 lava to make land here."
   expect notes_on(tab, 4, 0) == "Shallows | Depth 1 | It takes 1 lava to make land here."
   pick(tab, east)
   expect notes_on(tab, 4, 0) == "Lava | Height 0 | It will harden into bare rock, one step higher."

@@ -37,6 +37,24 @@ test "holding S sleeps once" {
   expect words(tab, ".timeline h2") == "Turn 2 of 14"
 }
 
+test "holding Enter lays a tile, and doesn't lift it again" {
+  tab = open_game()
+  tab.focus(css("#island"))
+  tab.press("left")
+  tab.key_down("enter")
+  tab.key_repeat("enter")
+  tab.key_up("enter")
+  expect lava_left(tab) == "7 of 8"
+}
+
+test "each number key shows its own view" {
+  tab = open_game()
+  for (key, view) in [("3", "Ages"), ("2", "Heights"), ("1", "Island")] {
+    tab.press(key)
+    expect words(tab, ".lenses [aria-pressed=true]") == view
+  }
+}
+
 test "the game's keys do nothing while the help is open" {
   tab = open_game()
   press_all(tab, "? s 2")

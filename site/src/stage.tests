@@ -97,6 +97,31 @@ test "a finger lays lava, and a touch that's interrupted lifts nothing" {
   expect lava_left(tab) == "6 of 8"
 }
 
+test "a finger on the volcano doesn't steer or end another finger's press" {
+  // The longer slide is a pinch, which zooms the page and calls off the press.
+  (slide, left) = each((2.0, "6 of 8"), (20.0, "5 of 8"))
+  tab = open_game()
+  pick(tab, [(1, 0), (2, 0), (2, -1)])
+  (vent, molten) = (pixel_of(tab, 0, 0), pixel_of(tab, 2, -1))
+  tab.finger_down(css("#island"), vent.x, vent.y)
+  tab.finger_down(css("#island"), molten.x, molten.y, finger: 2)
+  tab.finger_move(css("#island"), vent.x, vent.y - slide)
+  tab.finger_up()
+  expect lava_left(tab) == "5 of 8"
+  tab.finger_up(finger: 2)
+  expect lava_left(tab) == left
+}
+
+test "a right click neither lays nor lifts" {
+  tab = open_game()
+  pick(tab, [(1, 0)])
+  for q in [2, 1] {
+    point(tab, q, 0)
+    tab.right_click(css("#island"))
+    expect lava_left(tab) == "7 of 8"
+  }
+}
+
 test "the sea turns to glowing rock, which goes dark, then pale with lichen, then green" {
   tab = open_game()
   sea = color_of(tab, 4, 0, right: 0.44)

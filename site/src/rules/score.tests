@@ -36,6 +36,8 @@ test "nothing lives on bare rock, whatever is around it" {
 }
 
 test "a rank is won at its own score" {
+  expect [0, 249, 250, 359, 360, 409].map(rank)
+    == [:cinder, :cinder, :shore, :coast, :garden, :garden]
   expect (rank(309), next_rank(309)) == (:shore, :coast)
   expect (rank(310), next_rank(310)) == (:coast, :garden)
   expect rank(410) == :birdsong and next_rank(410) is none
