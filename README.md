@@ -39,31 +39,48 @@ The game is kept in your browser. An island's number always gives the same islan
 
 ## The rules that it keeps
 
-These are **proved**, for any island and any moves, in site/src/rules/. A proof covers the calls
-that return, so it doesn't rule out a panic.
+These are **proved**, for any island and any moves, in site/src/rules/.
 
 | Rule | Where |
 |-|-|
-| Lava never runs uphill, and every flow connects to the vent. A flow starts there, and each later tile touches an earlier one that's at least as high. The sea counts as level, whatever its depth. | `Game`, `feeds` |
+| Lava never runs uphill, and every flow connects to the vent. A flow starts there, and each later tile touches an earlier one that's at least as high. The sea counts as level, whatever its depth. No flow has a tile twice, or more lava than its turn brought. All this holds for each past flow too, on the island as it stood then. | `Game`, `feeds` |
+| A tile can be laid if, and only if, it isn't molten, the flow can run onto it, and there's enough lava left. Just those tiles are listed for embers. Land takes 1 lava, and the sea its depth. | `Game.lay`, `Game.openings`, `Game.lava_left` |
 | Any molten tile but the vent can be lifted. The flow is then exactly the remaining tiles that lava can reach from the vent without running uphill. | `Game.lift`, `after_lift` |
-| Once a move is in the journal, one Undo gives the journal and the game exactly as they were before it. | `undo_takes_back` |
-| A flow hardens if, and only if, it has reached the sea and the game isn't over. | `Game.harden` |
-| When a turn ends, a plant arrives only where it's next in order, the rock is old enough, and a parent that survived the flow is in range. Outside the crater, it always does arrive there. | `after_turn` |
+| A flow hardens if, and only if, it has reached the sea and the game isn't over. The next turn starts with only the vent molten, and only its own lava. | `Game.harden`, `Game.sleep` |
+| Land is never lost, and only lava makes more. It makes land of height 1 from the sea, and raises any land but the crater by one step. Lava kills all that it covers, and nothing else. Old forest never comes back. | `after_turn` |
+| When a turn ends, a plant arrives just where it's next in order, on spared land outside the crater, if the rock is old enough and a parent that survived the flow is in range. | `after_turn`, `is_due` |
+| The ages and ranges are those in the table above, and a distance is the fewest steps from one tile to the other. | tile.stet, hex.stet |
 | Each tile's age is exactly the turns since it was last covered. One that you've never covered counts on from the age that it began with. | `Game` |
-| Land is never lost, and only lava makes more. Lava kills all that it covers, and nothing else. Old forest never comes back. | `after_turn` |
+| No move changes the island that you began with, the lava that each turn brings, or a turn that's over. Looking back gives the island as it really stood. | `Game`, `Game.tiles_after` |
+| A move gets into the journal just when the rules allow it, which is just when it changes the game. The journal then plays as the game with that move made, and one Undo gives both exactly as they were before it. | `make`, `add_writes_down`, `undo_takes_back` |
+| An island's total score is as described above. | `score.total` |
+
+**Where the proofs stop:**
+
+- A proof covers the calls that return, so it doesn't rule out a panic.
+- They take the first island as given, with its plants and its supplies of lava.
+- The journal's are for moves that are added one at a time, as the page adds them. They say when
+  each kind of move is made, but not that it's made by the right method of `Game`.
+- None is about the page: which move a press makes, what's saved, or what's shown.
 
 These are **only tested**:
 
-- The ages and ranges in the table above, distances of more than one tile, what a tile costs in
-  lava, and how much a flow raises it.
-- How an island is made, with its first plants, and that its first flow can spare the forest.
-- The score, its forecast, the ranks and the field notes.
-- That a move gets into the journal just when it changes the game.
+- That an island's number always gives the same island. Island 1 is written out in full, and all
+  99,999 are held to one checksum. The gate works that out in native code, so after an upgrade of
+  Stet, run `stet test --js site/src/rules/terrain.tests` for the page's JavaScript too.
+- That a saved game opens as it was, by one whole game on island 2027, in the rules and on the page.
+  Random journals, as in a doctored save, open without a panic.
+- An island's first plants, and that its first flow can spare the forest.
+- That each kind of move in the journal does its own job, and the reason that's given for a refusal.
+- The score's rows, its forecast, the ranks, the best score and the field notes.
 - That a press on the volcano never changes the flow, and that all of an ember picks its tile.
-- Saving, the buttons, the rest of the pointer, the keys and what the page shows. The picture is
-  checked at a few pixels.
+- Saving, also from two tabs, the buttons, the rest of the pointer, the keys and what the page shows.
+  The picture is checked at a few pixels.
 
-What the sounds are like isn't checked at all.
+These are **checked at run time**, and panic if they fail: that an island has a vent, and any index
+or sum that the compiler couldn't prove safe.
+
+What the sounds are like, and the digits that are painted on the charts, aren't checked at all.
 
 ## The code
 
