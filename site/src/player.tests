@@ -1,8 +1,10 @@
 // A player's hands and eyes, for the page tests. They all play island 1, and name a tile by its q
 // and r. Due east of its vent are three tiles of bare rock, and then sea that's 1, 2 and 3 deep.
+import json
 import test_tabs { BrowserTab, TestColor, css, open_blank_tab, wait }
 import ./paint/camera { Camera, Point }
 import ./rules/hex { Hex }
+import ./rules/journal { Journal, Move }
 import ./rules/terrain
 
 const first_tiles = terrain.new_game(1).tiles
@@ -15,6 +17,16 @@ pub fn open_game() -> BrowserTab {
   tab.visit("/")
   tab
 }
+
+// Goes straight to a later point in the game. It would be slow to play out each turn.
+pub fn open_after(moves: [Move]) -> BrowserTab {
+  tab = open_game()
+  tab.set_reduced_motion(true)
+  tab.store(:local, "journal", json.encode(Journal { island: 1, moves }))
+  tab
+}
+
+pub fn sleeps(count: Size) -> List<Move> { List.filled(count, Move.sleep) }
 
 // Where a tile is on the canvas, or a spot that's `right` of its middle, in tile widths.
 pub fn pixel_of(tab: BrowserTab, q: Int, r: Int, right: F64 = 0.0) -> Point {
