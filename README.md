@@ -34,6 +34,8 @@ It's written in Stet, whose pages are experimental, and it has only been tried i
   three stages on and around it has butterflies, for 2. With all four it has honeycreepers, for 6.
 - Point at a tile to see what it's waiting for. "Heights" and "Ages" chart the island, and picking a
   plant in the guide shows how far it can spread. Press `?` for the keys.
+- The field notes count on no more turns than the game has left. When you look back, they're as they
+  were when that turn began, so they don't know of the flow that came next.
 
 The game is kept in your browser. An island's number always gives the same island.
 

@@ -47,7 +47,7 @@ fn paint_specimen(canvas: HTMLCanvasElement, plant: Cover) {
 pub view FieldNotes() {
   <section class="notes" aria-live="polite">
     if play.pointed is some(index) {
-      note = notes.describe(play.shown_tiles, play.game.flow, index)
+      note = notes.describe(play.shown_tiles, play.game.flow, index, play.turns_left)
       <header><h2>{note.title}</h2><small>{note.facts}</small></header>
       <p>{note.outlook}</p>
     } else {

@@ -12,7 +12,7 @@ table water_name(depth: Int) -> Str {
   else => "Deep water"
 }
 
-pub fn describe(tiles: [Tile], flow: [Int], index: Int) -> Note {
+pub fn describe(tiles: [Tile], flow: [Int], index: Int, turns_left: Int) -> Note {
   tile = tiles[index]
   height = "Height {tile.height()}"
   if tile.is_vent() {
@@ -38,23 +38,26 @@ pub fn describe(tiles: [Tile], flow: [Int], index: Int) -> Note {
   Note {
     title: tile.cover.label,
     facts: "{height} · {tile.age.with_noun("turn", "turns")} old",
-    outlook: prospects(turn.survivors(tiles, flow), tile) + residents(tiles, tile),
+    outlook: prospects(turn.survivors(tiles, flow), tile, turns_left) + residents(tiles, tile),
   }
 }
 
 // What comes next on this tile, or what's holding it back.
-fn prospects(survivors: [Tile], tile: Tile) -> Text {
+fn prospects(survivors: [Tile], tile: Tile, turns_left: Int) -> Text {
   if tile.cover == :old_forest { return "It seeds every plant, and can never be replaced." }
   plant = growth.next_plant(tile) else return "They're fully grown, and seed every plant."
   source = growth.nearest_source(survivors, plant, tile.place)
     else return "Nothing is left on the island to seed {plant.name}."
+
+  if turns_left == 0 { return "The game ended before {plant.name} could arrive." }
+  turns = plant.min_age - tile.age
+  if turns > turns_left { return "The game will end before {plant.name} can arrive." }
 
   distance = source.place.distance(tile.place)
   if distance > plant.range {
     return "{plant.label} can't get here yet. The nearest parent is {distance} tiles away."
   }
 
-  turns = plant.min_age - tile.age
   if turns > 1 {
     "The rock will be ready for {plant.name} in {turns} turns."
   } else {

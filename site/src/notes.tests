@@ -11,7 +11,7 @@ test "the notes promise a plant just when the turn brings one" (ground: List<(Co
   }
 
   for index, tile in turn.after_turn(tiles, flow) {
-    is_promised = describe(tiles, flow, index).outlook.contains("will arrive in 1 turn")
+    is_promised = describe(tiles, flow, index, 1).outlook.contains("will arrive in 1 turn")
     expect is_promised == (tile.cover.stage > tiles[index].cover.stage)
   }
 }
@@ -28,7 +28,7 @@ test "what the notes foretell comes true before the game is over" (
   while game.sleep() {}
 
   for index, tile in tiles {
-    outlook = describe(tiles, [0], index).outlook
+    outlook = describe(tiles, [0], index, turns_left).outlook
     if outlook.contains(" before ") { expect game.tiles[index].cover == tile.cover }
     if outlook.contains(" yet") { expect turns_left > 0 }
     if outlook.words().list().filter_map(word => word.to_int()).first() is some(turns)
@@ -42,7 +42,7 @@ test "what the notes foretell comes true before the game is over" (
 test "the notes say when a parent is too far away, or about to be buried" {
   var tiles = row([1; 7])
   tiles[1].cover = :old_forest
-  expect describe(tiles, [0], 6).outlook
+  expect describe(tiles, [0], 6, 1).outlook
     == "Lichen can't get here yet. The nearest parent is 5 tiles away."
-  expect describe(tiles, [0, 1], 2).outlook == "Nothing is left on the island to seed lichen."
+  expect describe(tiles, [0, 1], 2, 1).outlook == "Nothing is left on the island to seed lichen."
 }

@@ -31,6 +31,8 @@ pub live shown_turn = if @game.is_over() and @looking_back is some(turn) {
   @game.history.size
 }
 
+pub live turns_left = @game.supplies.size - @shown_turn
+
 pub live shown_tiles = if @shown_turn == @game.history.size {
   @game.tiles
 } else {
