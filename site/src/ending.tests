@@ -68,3 +68,22 @@ test "watching steps through the turns, and the slider stops it" {
   wait(5s)
   expect words(tab, ".timeline h2, .total") == "After 5 turns | 152"
 }
+
+test "watching ends with the ending that it began on" {
+  tab = finished_game()
+  tab.set_frame_rate(1)
+  tab.click("Watch it grow")
+  wait(3s)
+  tab.click("Undo")
+  tab.click("Sleep")
+  wait(4s)
+  expect words(tab, ".timeline h2, .total") == "After 14 turns | 142"
+}
+
+test "looking back ends when another tab plays the last turn again" {
+  (first, second) = (finished_game(), open_game())
+  first.type("Look back", "3")
+  second.click("Undo")
+  second.click("Sleep")
+  expect words(first, ".timeline h2, .total") == "After 14 turns | 142"
+}

@@ -49,6 +49,13 @@ test "two tabs play one game" {
   expect words(second, ".prize-land .tally") == "Land × 41"
 }
 
+test "a refusal goes when another tab moves the game on" {
+  (first, second) = (open_game(), open_game())
+  pick(first, [(3, 0)])
+  pick(second, east[..2])
+  expect words(first, ".advice") == "Keep going, down to the sea."
+}
+
 test "a move that crosses another tab's is added to it" {
   tab = open_game()
   tab.store(:local, "journal", `{"island":1,"moves":["sleep"]}`, is_heard: false)
