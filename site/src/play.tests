@@ -1,0 +1,38 @@
+import random { Rng }
+import test_tabs { BrowserTab, css, wait }
+import ./player { open_after, open_game, pick, sleeps, words }
+
+with test_tabs
+
+// Does something that's on offer. The choices keep a game near its end, which has the most to show.
+fn act(tab: BrowserTab, edit rng: Rng) {
+  match (tab.count(css(".ending")) > 0, rng.below(5)) {
+    (true, 0) => tab.type("Look back", "{rng.below(14)}")
+    (true, 1 | 2) => tab.click("Watch it grow")
+    (true, _) => tab.click("Undo")
+    (false, 0) => pick(tab, [(1, 0)])
+    (false, 1 | 2) => pick(tab, [(3, 0)])
+    (false, _) => tab.click("Sleep")
+  }
+}
+
+test "after any change to the game, each tab shows just what a new one would" {
+  set_time_limit(3m)
+  var rng = random.new(each(0..3))
+  tabs = [open_after(sleeps(14)), open_game()]
+  fresh = open_game()
+  for tab in [tabs[0], tabs[1], fresh] {
+    tab.set_reduced_motion(true)
+    tab.set_frame_rate(1)
+  }
+
+  for _ in 0..20 {
+    before = fresh.stored(:local, "journal")
+    act(tabs[rng.below(2)], edit rng)
+    if fresh.stored(:local, "journal") == before { continue }
+    fresh.reload()
+    wait(2s)
+    shown = ".controls, .timeline, .score"
+    for tab in tabs { expect words(tab, shown) == words(fresh, shown) }
+  }
+}
