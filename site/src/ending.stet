@@ -6,16 +6,6 @@ import ./rules/score
 
 pub view Ending() {
   live total = score.total(play.game.tiles)
-  live last_turn = play.game.history.size
-
-  action watch() {
-    restart if running
-
-    for turn in 0..=@last_turn {
-      play.look_back(turn)
-      await sleep(2s)
-    }
-  }
 
   <section class="controls ending" aria-label="The end">
     <div role="status">
@@ -26,16 +16,15 @@ pub view Ending() {
       type="range"
       aria-label="Look back"
       min="0"
-      max={@last_turn}
+      max={play.game.history.size}
       value={play.shown_turn}
-      on.input={
-        watch.stop()
-        play.look_back(value)
-      }
+      on.input={play.look_back(value)}
     />
     <div class="actions">
       <button class="ghost" on.click={play.undo()}><Icon name={icons.undo_2}/>"Undo"</button>
-      <button class="ghost" on.click={watch()}><Icon name={icons.play}/>"Watch it grow"</button>
+      <button class="ghost" on.click={play.watch()}>
+        <Icon name={icons.play}/>"Watch it grow"
+      </button>
       <button class="primary" on.click={islands.open()}>"Play again"</button>
     </div>
   </section>

@@ -45,9 +45,30 @@ pub var pointed: Int? = none
 // Why the lava wouldn't go where it was last sent.
 pub var refusal: Obstacle? = none
 
+// A refusal or a look back is about the game as it stood, so any change ends it, from any tab.
+task keep_up {
+  restart on @saved.value
+
+  @refusal = none
+  @looking_back = none
+  watch.stop()
+}
+
 pub fn point_at(index: Int?) { @pointed = index }
 
-pub fn look_back(turn: Int) { @looking_back = turn }
+pub fn look_back(turn: Int) {
+  watch.stop()
+  @looking_back = turn
+}
+
+pub action watch() {
+  restart if running
+
+  for turn in 0..=@game.history.size {
+    @looking_back = turn
+    await sleep(2s)
+  }
+}
 
 pub fn begin(number: Int) {
   @refusal = none
@@ -75,14 +96,9 @@ pub fn sleep_a_turn() {
   if not @game.is_over() { end_turn(:sleep) }
 }
 
-pub fn undo() {
-  @refusal = none
-  @saved.change(it => it.undo())
-}
+pub fn undo() { @saved.change(it => it.undo()) }
 
 fn end_turn(move: Move) {
-  @refusal = none
-  @looking_back = none
   @saved.change(it => it.add([move]))
   sound.end_turn(birds: score.count(@game.tiles, :honeycreepers))
   if @game.is_over() {

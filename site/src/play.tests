@@ -24,6 +24,7 @@ test "after any change to the game, each tab shows just what a new one would" {
   for tab in [tabs[0], tabs[1], fresh] {
     tab.set_reduced_motion(true)
     tab.set_frame_rate(1)
+    tab.resize(360, 640)  // It paints faster.
   }
 
   for _ in 0..20 {
