@@ -2,6 +2,7 @@
 // don't come from the code that they check.
 import math { tau }
 import random { Rng }
+import ../rules/game { Game }
 import ../rules/terrain
 import ./camera { top }
 import ./scene { Lens }
@@ -59,5 +60,44 @@ test "all of an ember picks its tile" (island: u16, luck: u16, lens: Lens) {
       point = in_oval(middle, 0.266, 0.266, edit rng)
       expect tile_at(scene, point) == index and opening_at(scene, point) == index
     }
+  }
+}
+
+// Land of any height beside any other, as late in a game, with a long flow on it.
+fn rugged_scene(lens: Lens, edit rng: Rng) -> Scene {
+  var tiles = terrain.new_game(1).tiles
+  for edit tile in tiles {
+    if not tile.is_vent() { tile.elevation = rng.below(12) - 3 }
+  }
+
+  var game = Game(tiles, [30])
+  for _ in 0..400 { _ = game.lay(rng.below(tiles.size)) }
+  Scene { lens, tiles, flow: game.flow, openings: game.openings() }
+}
+
+// Tiles are painted in order, so only a later one can hide part of another's top.
+test "a tile's top picks nothing that's behind it, except by an ember" (luck: u16, lens: Lens) {
+  var rng = random.new(luck)
+  scene = rugged_scene(lens, edit rng)
+  embers = embers_in(scene)
+  for index, tile in scene.tiles {
+    point = in_oval(top(tile), 0.95, 0.75, edit rng)
+    if embers.any(((_, middle)) => middle.distance(point) <= 0.133) { continue }
+    expect tile_at(scene, point) is some(picked) and picked >= index
+    if opening_at(scene, point) is some(laid) { expect laid == tile_at(scene, point) }
+  }
+}
+
+test "a drag lays a tile that it passes near the middle of, if nothing hides that" (
+  luck: u16,
+  lens: Lens,
+) {
+  var rng = random.new(luck)
+  scene = rugged_scene(lens, edit rng)
+  embers = embers_in(scene)
+  for index in scene.openings {
+    point = in_oval(top(scene.tiles[index]), 0.6, 0.6, edit rng)
+    if embers.any(((_, middle)) => middle.distance(point) <= 0.133) { continue }
+    if camera.tile_at(scene.tiles, point) == index { expect opening_at(scene, point) == index }
   }
 }
