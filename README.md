@@ -19,8 +19,8 @@ It's written in Stet, whose pages are experimental, and it has only been tried i
 - Pick a molten tile to lift it. It takes with it just the tiles that lava can no longer reach.
 - You can undo any move, one at a time, across turns and reloads. A lift is one move, and a pick
   that changes nothing is none.
-- Wherever the volcano shows, the pointer is on the vent, and neither lays nor lifts. An ember can be
-  picked wherever it's drawn, even over the volcano.
+- The pointer is on whichever tile shows there, and never on one that's hidden behind it. So on the
+  volcano it neither lays nor lifts. But an ember can be picked wherever it's drawn.
 - A flow leaves bare rock one step higher, so old channels become ridges that push you elsewhere.
 - Plants come back in order. A tile keeps its earlier stages, and is a parent to each of them.
   Nothing grows in the crater.
@@ -75,7 +75,8 @@ These are **only tested**:
 - An island's first plants, and that its first flow can spare the forest.
 - That each kind of move in the journal does its own job, and the reason that's given for a refusal.
 - The score's rows, its forecast, the ranks, the best score and the field notes.
-- That a press on the volcano never changes the flow, and that all of an ember picks its tile.
+- That a press on the volcano never changes the flow, that the pointer never reaches through a tile,
+  and that all of an ember picks its tile.
 - Saving, also from two tabs, the buttons, the rest of the pointer, the keys and what the page shows.
   The picture is checked at a few pixels.
 

@@ -3,17 +3,19 @@ import ./camera { Point }
 import ./marks
 import ./scene { Scene }
 
+// How close to a tile's middle a drag has to pass. Its edges don't count, so that a drag can graze
+// a forest without burning it.
+const drag_reach = 0.3
+
+// An ember is painted over whatever stands in front of its tile, so it's picked first too.
 pub fn tile_at(scene: Scene, point: Point) -> Int? {
-  opening_at(scene, point) else camera.tile_at(scene.tiles, point)
+  marks.ember_at(scene, point) else camera.tile_at(scene.tiles, point)
 }
 
-// The tile that a drag through this point lays lava on. An ember is painted over whatever stands in
-// front of its tile, so it's picked first too. A near miss counts, unless it's on the volcano.
+// The tile that a drag through this point lays lava on.
 pub fn opening_at(scene: Scene, point: Point) -> Int? {
   if marks.ember_at(scene, point) is some(index) { return index }
-  if camera.tile_at(scene.tiles, point) is some(index) and scene.tiles[index].is_vent() {
-    return none
-  }
-
-  camera.nearest_top(scene.tiles, scene.openings, point)
+  index = try camera.tile_at(scene.tiles, point)
+  is_near = camera.top(scene.tiles[index]).distance(point) <= drag_reach
+  if is_near and scene.openings.has(index) { index } else { none }
 }

@@ -98,10 +98,3 @@ pub fn tile_at(tiles: [Tile], point: Point) -> Int? {
     across <= 0.5 and top(tile).y - half_depth <= point.y <= foot(tile.place).y + half_depth
   })
 }
-
-// The one of these tiles whose middle this point is close to. Its edges don't count, so that a drag
-// can graze a forest without burning it.
-pub fn nearest_top(tiles: [Tile], among: [Int], point: Point) -> Int? {
-  nearest = try among.min_by(index => top(tiles[index]).distance(point))
-  if top(tiles[nearest]).distance(point) <= 0.3 { nearest } else { none }
-}
