@@ -108,6 +108,29 @@ test "a new island warns first, needs a number, and starts afresh" {
   expect tab.is_disabled("Undo")
 }
 
+test "Enter, pressed twice on New island, doesn't lose the game" {
+  tab = open_game()
+  pour(tab, east)
+  tab.press_in("New island", "enter")
+  tab.press("enter")
+  expect words(tab, ".island-number, .timeline h2") == "Island 1 | Turn 2 of 14"
+}
+
+test "the keys can still begin an island, at once if there's no game to lose" {
+  tab = open_game()
+  tab.press_in("New island", "enter")
+  expect tab.is_focused("Island number")
+  tab.type("Island number", "42")
+  tab.press("enter")
+  tab.press("s")
+  expect words(tab, ".island-number, .timeline h2") == "Island 42 | Turn 2 of 14"
+
+  tab.press_in("New island", "enter")
+  tab.type("Island number", "43")
+  tab.press("enter")
+  expect words(tab, ".island-number, .timeline h2") == "Island 43 | Turn 1 of 14"
+}
+
 test "the last island can be chosen, and that keeps the best score but not the last refusal" {
   tab = open_game()
   tab.store(:local, "best-score", "300")
