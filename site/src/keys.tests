@@ -1,5 +1,5 @@
 import test_tabs { BrowserTab, css }
-import ./player { lava_left, open_game, pick, words }
+import ./player { lava_left, open_after, open_game, pick, sleeps, words }
 
 with test_tabs
 
@@ -71,4 +71,22 @@ test "Enter does nothing while no cursor shows" {
   tab.hover("Sleep")
   tab.press_in(css("#island"), "enter")
   expect lava_left(tab) == "7 of 8"
+}
+
+test "wherever the focus is, two presses cost no more than two Undos" {
+  set_time_limit(3m)
+  turns = each(7, 14)
+  tab = open_after(sleeps(turns))
+  tab.set_frame_rate(1)
+  game = tab.stored(:local, "journal") else panic("nothing was saved")
+  all_but_two = game[..game.size - `,"sleep","sleep"]}`.size]
+
+  // That's enough to go round every control.
+  for tabs in 1..=16 {
+    tab.reload()
+    for _ in 0..tabs { tab.press("tab") }
+    press_all(tab, "enter enter")
+    expect (tab.stored(:local, "journal") else "").starts_with(all_but_two)
+    tab.store(:local, "journal", game)
+  }
 }
