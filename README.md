@@ -37,7 +37,8 @@ It's written in Stet, whose pages are experimental, and it has only been tried i
 - The field notes count on no more turns than the game has left. When you look back, they're as they
   were when that turn began, so they don't know of the flow that came next.
 
-The game is kept in your browser. An island's number always gives the same island.
+The game is kept in your browser. An island's number always gives the same island. Beginning one
+replaces your game for good, so if you've made a move, the dialog warns you and starts on Cancel.
 
 ## The rules that it keeps
 

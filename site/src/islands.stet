@@ -30,7 +30,10 @@ view Form() {
       <p class="warning">"Your game on island {play.island} will be lost."</p>
     }
     <footer>
-      <button type="button" class="ghost" on.click={@is_open = false}>"Cancel"</button>
+      // One Enter too many mustn't lose a game.
+      <button type="button" class="ghost" autofocus={play.can_undo} on.click={@is_open = false}>
+        "Cancel"
+      </button>
       <button type="button" on.click={begin(play.island)}>"Restart island {play.island}"</button>
       <button class="primary" disabled={@number is none}>"Begin"</button>
     </footer>
