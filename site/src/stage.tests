@@ -99,6 +99,18 @@ test "a finger lays lava, and a touch that's interrupted lifts nothing" {
   expect lava_left(tab) == "6 of 8"
 }
 
+test "a drag ends when the page loses the pointer, though it hears no release" {
+  tab = open_game()
+  point(tab, 0, 0)
+  tab.pointer_down()
+  point(tab, 1, 0)
+
+  // Chromium sends only this if the button was let go elsewhere, as over a context menu.
+  tab.fire_event(css("#island"), "lostpointercapture")
+  point(tab, 4, 0)
+  expect lava_left(tab) == "7 of 8"
+}
+
 test "a finger on the volcano doesn't steer or end another finger's press" {
   // The longer slide is a pinch, which zooms the page and calls off the press.
   (slide, left) = each((2.0, "6 of 8"), (20.0, "5 of 8"))
