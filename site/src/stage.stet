@@ -91,6 +91,7 @@ pub view Island() {
     on.pointermove={move(event)}
     on.pointerup={release(event)}
     on.pointercancel={@stroke = none}
+    on.lostpointercapture={if @stroke?.pointer == event.id { @stroke = none }}
     on.pointerleave={if not event.touch { play.point_at(none) }}
   ></canvas>
 }
