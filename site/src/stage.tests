@@ -126,6 +126,29 @@ test "a finger on the volcano doesn't steer or end another finger's press" {
   expect lava_left(tab) == left
 }
 
+test "a pinch that starts on two embers lays neither" {
+  tab = open_game()
+  (left, right) = (pixel_of(tab, -1, 0), pixel_of(tab, 1, 0))
+  tab.finger_down(css("#island"), left.x, left.y)
+  tab.finger_down(css("#island"), right.x, right.y, finger: 2)
+  tab.finger_move(css("#island"), left.x - 100.0, left.y)
+  tab.finger_move(css("#island"), right.x + 100.0, right.y, finger: 2)
+  tab.finger_up()
+  tab.finger_up(finger: 2)
+  expect lava_left(tab) == "8 of 8"
+}
+
+test "a tap lays a tile, even if the finger shifts a little, and another lifts it" {
+  tab = open_game()
+  (middle, beside) = (pixel_of(tab, 1, 0), pixel_of(tab, 1, 0, right: 0.35))
+  for left in ["7 of 8", "8 of 8"] {
+    tab.finger_down(css("#island"), middle.x, middle.y)
+    tab.finger_move(css("#island"), beside.x, beside.y)
+    tab.finger_up()
+    expect lava_left(tab) == left
+  }
+}
+
 test "a right click neither lays nor lifts" {
   tab = open_game()
   pick(tab, [(1, 0)])
