@@ -1,3 +1,5 @@
+import math { tau }
+import random
 import test_tabs { BrowserTab, css, wait }
 import ./paint/camera { Point }
 import ./player {
@@ -136,6 +138,31 @@ test "a pinch that starts on two embers lays neither" {
   tab.finger_up()
   tab.finger_up(finger: 2)
   expect lava_left(tab) == "8 of 8"
+}
+
+test "no pinch changes the game, wherever it starts and whichever finger moves" {
+  set_time_limit(2m)
+  tab = open_after([:lay(82), :lay(83), :lay(80)])
+  tab.resize(360, 640)
+  game = tab.stored(:local, "journal")
+  vent = pixel_of(tab, 0, 0)
+  var rng = random.new(1)
+  for _ in 0..20 {
+    bearing = rng.float() * tau
+    (right, down) = (bearing.cos(), bearing.sin())
+    middle = vent.moved(60.0 * rng.float() - 30.0, 40.0 * rng.float() - 20.0)
+    reach = 20.0 + 20.0 * rng.float()
+    fingers = [(1, reach), (2, -reach)]
+    for (finger, out) in fingers {
+      tab.finger_down(css("#island"), middle.x + out * right, middle.y + out * down, finger: finger)
+    }
+
+    (mover, out) = fingers[rng.below(2)]
+    goal = middle.moved(3.0 * out * right, 3.0 * out * down)
+    tab.finger_move(css("#island"), goal.x, goal.y, finger: mover)
+    for (finger, _) in fingers { tab.finger_up(finger: finger) }
+    expect tab.stored(:local, "journal") == game
+  }
 }
 
 test "a tap lays a tile, even if the finger shifts a little, and another lifts it" {
