@@ -16,6 +16,7 @@ It's written in Stet, whose pages are experimental, and it has only been tried i
 - **Drag from the volcano to the sea,** or pick the embers one by one, and then **let it harden**.
   A tile of land takes 1 lava, and the sea takes 1 to 3 by its depth. Lava that you don't use is
   lost. You can also sleep through a turn.
+- A finger lays its first tile when it leaves that tile or the screen, so a pinch only zooms.
 - Pick a molten tile to lift it. It takes with it just the tiles that lava can no longer reach.
 - You can undo any move, one at a time, across turns and reloads. A lift is one move, and a pick
   that changes nothing is none.

@@ -45,7 +45,7 @@ pub fn press_on_island(event: KeyEvent) {
     "ArrowRight" => move_to(Hex { ..place, q: place.q + 1 })
     "ArrowUp" => move_to(in_row(place, place.r - 1))
     "ArrowDown" => move_to(in_row(place, place.r + 1))
-    "Enter" | " " => if not event.repeat and play.pointed is some(index) { lay_or_lift(index) }
+    "Enter" | " " => if not event.repeat and play.pointed is some(index) { play.lay_or_lift(index) }
     else => return
   }
 
@@ -59,8 +59,4 @@ fn in_row(place: Hex, r: Int) -> Hex {
 
 fn move_to(place: Hex) {
   if play.game.tiles.find_where(tile => tile.place == place) is some(index) { play.point_at(index) }
-}
-
-fn lay_or_lift(index: Int) {
-  if play.game.flow.has(index) { play.lift(index) } else { play.lay(index) }
 }

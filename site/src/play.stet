@@ -83,7 +83,11 @@ pub fn lay(target: Int) {
   sound.pour(@game.tiles[target].height())
 }
 
-pub fn lift(target: Int) {
+pub fn lay_or_lift(target: Int) {
+  if @game.flow.has(target) { lift(target) } else { lay(target) }
+}
+
+fn lift(target: Int) {
   @refusal = none
   @saved.change(it => it.add([:lift(target)]))
 }

@@ -8,9 +8,8 @@ import ./paint/painter { Painter }
 import ./paint/scene { Scene }
 import ./play
 
-// A press that hasn't ended. If it began on lava and ends there without leaving, it lifts that
-// tile.
-data Stroke { pointer: Int, at: Point, to_lift: Int? }
+// A press that hasn't ended. If it ends without leaving `to_pick`, it lays or lifts that tile.
+data Stroke { pointer: Int, at: Point, to_pick: Int?, can_pour: Bool }
 
 var stroke: Stroke? = none
 
@@ -33,10 +32,12 @@ fn press(event: PointerEvent) {
   if event.button != 0 { return }
   at = point_of(event)
   play.point_at(aim.tile_at(@scene, at))
-  target = play.pointed else return
-  is_molten = play.game.flow.has(target)
-  @stroke = Stroke { pointer: event.id, at, to_lift: if is_molten { target } else { none } }
-  if not is_molten { play.lay(target) }
+  is_second_finger = event.touch and @stroke is not none
+  can_pour = play.pointed is not none and not is_second_finger
+  @stroke = Stroke { pointer: event.id, at, to_pick: play.pointed, can_pour }
+
+  // A finger has to wait, since it may be the start of a pinch.
+  if not event.touch { lay_first_tile() }
 }
 
 fn move(event: PointerEvent) {
@@ -44,13 +45,21 @@ fn move(event: PointerEvent) {
   play.point_at(aim.tile_at(@scene, at))
   held = @stroke else return
   if held.pointer != event.id { return }
-  @stroke = Stroke {
-    ..held,
-    at,
-    to_lift: if held.to_lift == play.pointed { held.to_lift } else { none },
+  if held.to_pick is some(first) and first == play.pointed { return }
+  if held.can_pour {
+    lay_first_tile()
+    pour_along(held.at, at)
   }
 
-  pour_along(held.at, at)
+  @stroke = Stroke { ..held, at, to_pick: none }
+}
+
+fn lay_first_tile() {
+  held = @stroke else return
+  first = held.to_pick else return
+  if play.game.flow.has(first) { return }
+  @stroke = Stroke { ..held, to_pick: none }
+  play.lay(first)
 }
 
 // A quick drag skips over tiles between two events, so this visits the points between them.
@@ -66,7 +75,7 @@ fn release(event: PointerEvent) {
   held = @stroke else return
   if held.pointer != event.id { return }
   @stroke = none
-  if held.to_lift is some(target) { play.lift(target) }
+  if held.to_pick is some(target) { play.lay_or_lift(target) }
 }
 
 fn animate(canvas: HTMLCanvasElement) {
