@@ -9,7 +9,10 @@ import ./lens
 import ./play
 import ./scoreboard { Score, Timeline }
 import ./sound { MuteButton }
+import ./speaker { Speaker, WebAudio }
 import ./stage { Island }
+
+with Speaker = WebAudio {}
 
 view Page() {
   <main class="game dark" on.keydown={keys.press_anywhere(event)}>

@@ -1,12 +1,9 @@
 // A few soft sounds, which are made on the spot, and the button that mutes them.
-import browser
 import icons { Icon }
 import storage
+import ./speaker { Speaker, Tone }
 
 live is_muted = storage.slot("is-muted", false)
-
-// A browser allows sound only after a click or a key press, so this is made for the first note.
-var audio: AudioContext? = none
 
 // Lava sounds deeper as it runs down to the sea.
 pub fn pour(height: Int) {
@@ -29,19 +26,7 @@ pub fn end_turn(birds: Int) {
 
 fn glide(from: F64, to: F64, seconds: F64, volume: F64, delay: F64 = 0.0) {
   if @is_muted.value { return }
-  if @audio is none and window.supports("AudioContext") { @audio = AudioContext() }
-  context = @audio else return
-  start = context.current_time + delay
-  (tone, level) = (OscillatorNode(context), GainNode(context, gain: 0))
-  tone.frequency.set_value_at_time(from, start)
-  tone.frequency.exponential_ramp_to_value_at_time(to, start + seconds)
-  level.gain.set_value_at_time(0, start)
-  level.gain.linear_ramp_to_value_at_time(volume, start + 0.015)
-  level.gain.exponential_ramp_to_value_at_time(0.001, start + seconds)
-  tone.connect(level)
-  level.connect(context.destination)
-  tone.start(start)
-  tone.stop(start + seconds)
+  Speaker.play(Tone { from, to, seconds, volume, delay })
 }
 
 pub view MuteButton() {

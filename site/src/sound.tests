@@ -1,5 +1,13 @@
 import test_tabs
-import ./player { open_game }
+import ./player { east, open_game, pick }
+
+type FakeSpeaker { is_allowed: Bool = true }
+
+FakeSpeaker is Speaker {
+  fn is_allowed(self) -> Bool { @is_allowed }
+
+  fn play(self, _tone: Tone) {}
+}
 
 test "muting outlasts a reload" with test_tabs {
   tab = open_game()
@@ -7,4 +15,16 @@ test "muting outlasts a reload" with test_tabs {
   tab.click("Mute")
   tab.reload()
   expect tab.attribute("Mute", "aria-pressed") == "true"
+}
+
+test "lava sounds deeper as it runs down, and a refusal or Mute is silent"
+    with test_tabs, Speaker = FakeSpeaker {} {
+  tab = open_game()
+  pick(tab, east + [(0, 3)])
+  pitches = Speaker.play.calls.map(call => call.args.tone.to)
+  expect pitches.size == 4 and every i in 1..4 { pitches[i] < pitches[i - 1] }
+  tab.click("Mute")
+  pick(tab, [(5, 0)])
+  tab.click("Let it harden")
+  expect Speaker.play.calls.size == 4
 }
