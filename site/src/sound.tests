@@ -1,5 +1,5 @@
 import test_tabs
-import ./player { east, open_game, pick }
+import ./player { east, lava_left, open_game, pick }
 
 type FakeSpeaker { is_allowed: Bool = true }
 
@@ -27,4 +27,12 @@ test "lava sounds deeper as it runs down, and a refusal or Mute is silent"
   pick(tab, [(5, 0)])
   tab.click("Let it harden")
   expect Speaker.play.calls.size == 4
+}
+
+// The browser would hold them all, and play them together once it may.
+test "no tone is sent before the browser allows sound"
+    with test_tabs, Speaker = FakeSpeaker { is_allowed: false } {
+  tab = open_game()
+  player.pour(tab, east)
+  expect lava_left(tab) == "7 of 7" and Speaker.play.calls.size == 0
 }
