@@ -25,7 +25,8 @@ pub fn end_turn(birds: Int) {
 }
 
 fn glide(from: F64, to: F64, seconds: F64, volume: F64, delay: F64 = 0.0) {
-  if @is_muted.value { return }
+  // A browser would save up the tones that come too early, and then play them all at once.
+  if @is_muted.value or not Speaker.is_allowed() { return }
   Speaker.play(Tone { from, to, seconds, volume, delay })
 }
 

@@ -16,7 +16,9 @@ var audio: AudioContext? = none
 pub data WebAudio {}
 
 pub WebAudio is Speaker {
-  fn is_allowed(self) -> Bool { navigator.user_activation.has_been_active }
+  fn is_allowed(self) -> Bool {
+    not navigator.supports("userActivation") or navigator.user_activation.has_been_active
+  }
 
   fn play(self, tone: Tone) {
     if speaker.audio is none and window.supports("AudioContext") { speaker.audio = AudioContext() }
