@@ -56,15 +56,14 @@ These are **proved**, for any island and any moves, in site/src/rules/.
 | The ages and ranges are those in the table above, and a distance is the fewest steps from one tile to the other. | tile.stet, hex.stet |
 | Each tile's age is exactly the turns since it was last covered. One that you've never covered counts on from the age that it began with. | `Game` |
 | No move changes the island that you began with, the lava that each turn brings, or a turn that's over. Looking back gives the island as it really stood. | `Game`, `Game.tiles_after` |
-| A move gets into the journal just when the rules allow it, which is just when it changes the game. The journal then plays as the game with that move made, and one Undo gives both exactly as they were before it. | `make`, `add_writes_down`, `undo_takes_back` |
+| A move gets into the journal just when the rules allow it, which is just when it changes the game. Each kind of move does its own job. The journal then plays as the game with that move made, and one Undo gives both exactly as they were before it. | `make`, `add_writes_down`, `undo_takes_back` |
 | An island's total score is as described above. | `score.total` |
 
 **Where the proofs stop:**
 
 - A proof covers the calls that return, so it doesn't rule out a panic.
 - They take the first island as given, with its plants and its supplies of lava.
-- The journal's are for moves that are added one at a time, as the page adds them. They say when
-  each kind of move is made, but not that it's made by the right method of `Game`.
+- The journal's are for moves that are added one at a time, as the page adds them.
 - None is about the page: which move a press makes, what's saved, or what's shown.
 
 These are **only tested**:
@@ -75,7 +74,7 @@ These are **only tested**:
 - That a saved game opens as it was, by one whole game on island 2027, in the rules and on the page.
   Random journals, as in a doctored save, open without a panic.
 - An island's first plants, and that its first flow can spare the forest.
-- That each kind of move in the journal does its own job, and the reason that's given for a refusal.
+- The reason that's given for a refusal.
 - The score's rows, its forecast, the ranks, the best score and the field notes.
 - That a press on the volcano never changes the flow, that the pointer never reaches through a tile,
   and that all of an ember picks its tile.

@@ -1,6 +1,7 @@
 // A game as the list of its moves. The page keeps only this, and gets the game by playing it again,
 // so that neither Undo nor a doctored save can make an island that breaks the rules.
 import json { Json }
+import ./flow { after_lift }
 import ./game { Game, may_lay }
 import ./terrain
 
@@ -19,6 +20,18 @@ fn make(edit game: Game, move: Move) -> Bool {
     :lift(target) => before.flow.has(target) and target != before.flow[0]
     :harden => before.can_harden()
     :sleep => not before.is_over()
+  }
+
+  // Each move does its own job. Game's claims say what island follows from that history.
+  claim game.first_tiles == before.first_tiles and game.supplies == before.supplies
+  claim if result {
+    match move {
+      :lay(target) => game.history == before.history and game.flow == before.flow + [target]
+      :lift(target) => game.history == before.history
+        and game.flow == after_lift(before.tiles, before.flow, target)
+      :harden => game.history == before.history + [before.flow] and game.flow == [before.flow[0]]
+      :sleep => game.history == before.history + [List<Int>()] and game.flow == [before.flow[0]]
+    }
   }
 
   match move {
