@@ -33,6 +33,7 @@ It's written in Stet, whose pages are experimental, and it has only been tried i
 
 - The final island scores 2 for each tile of land, and 5 for each of old forest. A living tile with
   three stages on and around it has butterflies, for 2. With all four it has honeycreepers, for 6.
+  Here each tile counts only as its latest stage, and old forest counts as trees.
 - Point at a tile to see what it's waiting for. "Heights" and "Ages" chart the island, and picking a
   plant in the guide shows how far it can spread. Press `?` for the keys.
 - The field notes count on no more turns than the game has left. When you look back, they're as they
@@ -57,7 +58,7 @@ These are **proved**, for any island and any moves, in site/src/rules/.
 | Each tile's age is exactly the turns since it was last covered. One that you've never covered counts on from the age that it began with. | `Game` |
 | No move changes the island that you began with, the lava that each turn brings, or a turn that's over. Looking back gives the island as it really stood. | `Game`, `Game.tiles_after` |
 | A move gets into the journal just when the rules allow it, which is just when it changes the game. Each kind of move does its own job. The journal then plays as the game with that move made, and one Undo gives both exactly as they were before it. | `make`, `add_writes_down`, `undo_takes_back` |
-| An island's total score is as described above. | `score.total` |
+| An island's score is as described above, both for each prize and in total. | `score.count`, `score.total` |
 
 **Where the proofs stop:**
 
@@ -75,7 +76,7 @@ These are **only tested**:
   Random journals, as in a doctored save, open without a panic.
 - An island's first plants, and that its first flow can spare the forest.
 - The reason that's given for a refusal.
-- The score's rows, its forecast, the ranks, the best score and the field notes.
+- The score's forecast, the ranks, the best score and the field notes.
 - That a press on the volcano never changes the flow, that the pointer never reaches through a tile,
   and that all of an ember picks its tile.
 - Saving, also from two tabs, the buttons, the rest of the pointer, the keys and what the page shows.

@@ -12,10 +12,20 @@ pub table Prize | label: Str      | points: Int | rule: Str {
 
 // README.md's scoring, written out apart from the code and its table.
 spec fn worth(tiles: [Tile]) -> Int {
-  2 * tiles.count(tile => tile.elevation > 0)
-    + 5 * tiles.count(tile => tile.cover == :old_forest)
-    + 2 * tiles.count(tile => tile.cover != :bare and stages_around(tiles, tile) == 3)
-    + 6 * tiles.count(tile => tile.cover != :bare and stages_around(tiles, tile) == 4)
+  worth_of(tiles, :land)
+    + worth_of(tiles, :old_forest)
+    + worth_of(tiles, :butterflies)
+    + worth_of(tiles, :honeycreepers)
+}
+
+spec fn worth_of(tiles: [Tile], prize: Prize) -> Int {
+  match prize {
+    :land => 2 * tiles.count(tile => tile.elevation > 0)
+    :old_forest => 5 * tiles.count(tile => tile.cover == :old_forest)
+    :butterflies => 2 * tiles.count(tile => tile.cover != :bare and stages_around(tiles, tile) == 3)
+    :honeycreepers =>
+      6 * tiles.count(tile => tile.cover != :bare and stages_around(tiles, tile) == 4)
+  }
 }
 
 spec fn stages_around(tiles: [Tile], tile: Tile) -> Int {
@@ -44,6 +54,8 @@ pub fn wildlife(tiles: [Tile], tile: Tile) -> Prize? {
 
 // How many tiles win this prize.
 pub fn count(tiles: [Tile], prize: Prize) -> Int {
+  claim result * prize.points == worth_of(tiles, prize)
+
   match prize {
     :land => tiles.count(tile => tile.is_land())
     :old_forest => tiles.count(tile => tile.cover == :old_forest)
