@@ -70,8 +70,8 @@ These are **proved**, for any island and any moves, in site/src/rules/.
 These are **only tested**:
 
 - That an island's number always gives the same island. Island 1 is written out in full, and all
-  99,999 are held to one checksum. The gate works that out in native code, so after an upgrade of
-  Stet, run `stet test --js site/src/rules/terrain.tests` for the page's JavaScript too.
+  99,999 are held to one checksum. The gate works that out in native code, and
+  `stet test --js site/src/rules/terrain.tests` does so as the page's JavaScript.
 - That a saved game opens as it was, by one whole game on island 2027, in the rules and on the page.
   Random journals, as in a doctored save, open without a panic.
 - An island's first plants, and that its first flow can spare the forest.

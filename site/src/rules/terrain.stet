@@ -80,11 +80,21 @@ fn new_tile(plan: Plan, place: Hex, roughness: F64) -> Tile {
   }
 
   height = 1.0 + 4.0 * (coast - radius) / (coast - 1.0) + roughness * 1.4
-  wedge = (bearing / tau * F64(plan.wedge_ages.size)).to_int_clamped(0, plan.wedge_ages.size - 1)
   Tile {
     place,
     elevation: height.round().to_int_clamped(1, vent_height - 1),
-    age: plan.wedge_ages[wedge],
+    age: plan.wedge_ages[wedge_of(place)],
+  }
+}
+
+// Which sixth of the map a place is in, clockwise from the east. Many places lie exactly on an
+// edge, where the last bit of a bearing could put them on either side.
+fn wedge_of(place: Hex) -> Int {
+  (q, r) = (place.q, place.r)
+  if r > 0 or (r == 0 and q > 0) {
+    if q > 0 { 0 } else if q > -r { 1 } else { 2 }
+  } else {
+    if q < 0 { 3 } else if q < -r { 4 } else { 5 }
   }
 }
 
