@@ -11,6 +11,20 @@ It's written in Stet, whose pages are experimental, and it has only been tried i
     stet prove
     stet release        # writes the site to site/dist
 
+## Questions for the owner
+
+The spec doesn't settle these. Each says what the game does today, and then the alternative.
+
+- **Should a lost game be recoverable?** Beginning an island replaces the game after a warning, and
+  there's no Redo, so holding Ctrl+Z unwinds a game for good. The page could keep what it drops.
+- **Should a damaged save be announced?** It opens as a new game on island 1, and nothing is said.
+  Its text is kept under `journal.unread` at the next move. The page could show a notice.
+- **Should a game outlast a browser's crash?** It's in ordinary storage, of which a killed browser
+  can lose the last minute. It could move to Stet's `:unsent` area, along with the existing saves.
+- **Should a drag pick an ember through a ridge?** On the charts, the ember of a tile behind a high
+  ridge can be drawn on the ridge, and a drag along it then lays that tile, even if it's old forest.
+  Such an ember could need a click of its own.
+
 ## How to play
 
 - **Drag from the volcano to the sea,** or pick the embers one by one, and then **let it harden**.
@@ -38,6 +52,8 @@ It's written in Stet, whose pages are experimental, and it has only been tried i
   plant in the guide shows how far it can spread. Press `?` for the keys.
 - The field notes count on no more turns than the game has left. When you look back, they're as they
   were when that turn began, so they don't know of the flow that came next.
+- After the last turn you can look back, or watch the island grow, until the game next changes in
+  any tab. The best score is that of any game that you've finished, on any island.
 
 The game is kept in your browser. An island's number always gives the same island. Beginning one
 replaces your game for good, so if you've made a move, the dialog warns you and starts on Cancel.
@@ -81,17 +97,21 @@ These are **only tested**:
   and that all of an ember picks its tile.
 - Saving, also from two tabs, the buttons, the rest of the pointer, the keys and what the page shows.
   The picture is checked at a few pixels.
+- That a pinch changes nothing, and that Enter twice on any control doesn't lose the game.
+- That lava sounds deeper as it runs down, and that no tone is sent while the page is muted, or
+  before the browser allows sound.
 
 These are **checked at run time**, and panic if they fail: that an island has a vent, and any index
 or sum that the compiler couldn't prove safe.
 
-What the sounds are like, and the digits that are painted on the charts, aren't checked at all.
+What the browser makes of the tones, and the digits that are painted on the charts, aren't checked
+at all.
 
 ## The code
 
 In site/src/, rules/ has the game, with no vars or views, and paint/ has the picture. play.stet has
-the state: a journal of moves, which is played again through the rules after each change. Each of the
-other files is one part of the page.
+the state: a journal of moves, which is played again through the rules after each change. speaker.stet
+is the port for sound, and each of the other files is one part of the page.
 
 It uses Stet's look, icons, dialog and shortcuts, and leaves these parts:
 
