@@ -3,6 +3,7 @@
 import json
 import test_tabs { BrowserTab, TestColor, css, open_blank_tab, wait }
 import ./paint/camera { Camera, Point }
+import ./rules/game { Game }
 import ./rules/hex { Hex }
 import ./rules/journal { Journal, Move }
 import ./rules/terrain
@@ -28,11 +29,39 @@ pub fn open_after(moves: [Move]) -> BrowserTab {
 
 pub fn sleeps(count: Size) -> List<Move> { List.filled(count, Move.sleep) }
 
+// Three turns that raise (0, -1) and (-1, -1) to height 7, in front of old forest at height 3.
+pub fn ridge_moves() -> List<Move> {
+  flows: List<List<Int>> = [[80, 66, 65, 64], [67, 66, 65, 64, 63], [67, 66, 65, 64, 63, 62]]
+  flows.flat_map(flow => flow.map(index => Move.lay(index)) + [Move.harden])
+}
+
+pub fn saved_game(tab: BrowserTab) -> Game {
+  text = tab.stored(:local, "journal") else return terrain.new_game(1)
+  json.decode<Journal>(text).replay()
+}
+
+// The tiles that have been laid in this turn, in order.
+pub fn laid(tab: BrowserTab) -> List<(Int, Int)> {
+  game = saved_game(tab)
+  game.flow[1..].map(index => (game.tiles[index].place.q, game.tiles[index].place.r))
+}
+
+pub fn camera_of(tab: BrowserTab) -> Camera {
+  box = tab.bounding_box(css("#island"))
+  Camera { width: box.width, height: box.height }
+}
+
+// Where a tile's top is on the canvas now that flows have raised it, or a spot that's below that.
+pub fn top_of(tab: BrowserTab, q: Int, r: Int, down: F64 = 0.0) -> Point {
+  tile = saved_game(tab).tiles.first_where(tile => tile.place == Hex { q, r })
+    else panic("no such tile")
+  camera_of(tab).to_pixels(camera.top(tile).moved(0.0, down))
+}
+
 // Where a tile is on the canvas, or a spot that's `right` of its middle, in tile widths.
 pub fn pixel_of(tab: BrowserTab, q: Int, r: Int, right: F64 = 0.0) -> Point {
   tile = first_tiles.first_where(tile => tile.place == Hex { q, r }) else panic("no such tile")
-  box = tab.bounding_box(css("#island"))
-  Camera { width: box.width, height: box.height }.to_pixels(camera.top(tile).moved(right, 0.0))
+  camera_of(tab).to_pixels(camera.top(tile).moved(right, 0.0))
 }
 
 pub fn point(tab: BrowserTab, q: Int, r: Int, right: F64 = 0.0) {
@@ -44,6 +73,32 @@ pub fn click_at(tab: BrowserTab, pixel: Point) {
   tab.point_at(css("#island"), pixel.x, pixel.y)
   tab.pointer_down()
   tab.pointer_up()
+}
+
+pub type Hand = mouse | finger
+
+pub fn press_at(tab: BrowserTab, hand: Hand, pixel: Point) {
+  if hand == :finger { return tab.finger_down(css("#island"), pixel.x, pixel.y) }
+  tab.point_at(css("#island"), pixel.x, pixel.y)
+  tab.pointer_down()
+}
+
+pub fn slide_to(tab: BrowserTab, hand: Hand, pixel: Point) {
+  match hand {
+    :mouse => tab.point_at(css("#island"), pixel.x, pixel.y)
+    :finger => tab.finger_move(css("#island"), pixel.x, pixel.y)
+  }
+}
+
+pub fn let_go(tab: BrowserTab, hand: Hand) {
+  if hand == :finger { tab.finger_up() } else { tab.pointer_up() }
+}
+
+// Goes straight from each pixel to the next.
+pub fn drag(tab: BrowserTab, hand: Hand, pixels: [Point]) {
+  press_at(tab, hand, pixels[0])
+  for pixel in pixels[1..] { slide_to(tab, hand, pixel) }
+  let_go(tab, hand)
 }
 
 pub fn pick(tab: BrowserTab, places: [(Int, Int)]) {

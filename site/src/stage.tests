@@ -4,9 +4,8 @@ import test_tabs { BrowserTab, css, wait }
 import ./paint/camera { Point }
 import ./player {
   click_at, color_of, east, is_fiery, lava_left, open_after, open_game, pick, pixel_of, point, pour,
-  words,
+  ridge_moves, words,
 }
-import ./rules/journal { Move }
 
 with test_tabs
 
@@ -227,9 +226,7 @@ test "a drag that only grazes a forest leaves it standing" {
 }
 
 test "a drag along a ridge leaves the forest behind it standing" {
-  // These flows raise (0, -1) and (-1, -1) to height 7, in front of old forest at height 3.
-  flows: List<List<Int>> = [[80, 66, 65, 64], [67, 66, 65, 64, 63], [67, 66, 65, 64, 63, 62]]
-  tab = open_after(flows.flat_map(flow => flow.map(index => Move.lay(index)) + [Move.harden]))
+  tab = open_after(ridge_moves())
   step = pixel_of(tab, 0, 0, right: 0.11).x - pixel_of(tab, 0, 0).x
   (from, to) = (pixel_of(tab, 0, -1), pixel_of(tab, -1, -1))
   tab.point_at(css("#island"), from.x, from.y - 2.0 * step)
