@@ -52,13 +52,20 @@ test "all of the volcano that no ember covers is the vent" (island: u16, luck: u
   }
 }
 
-test "all of an ember picks its tile" (island: u16, luck: u16, lens: Lens) {
+test "all of an ember picks its tile, and a drag lays it too where the tile shows" (
+  island: u16,
+  luck: u16,
+  lens: Lens,
+) {
   var rng = random.new(luck)
   scene = random_scene(island, lens, edit rng)
   for (index, middle) in embers_in(scene) {
     for _ in 0..10 {
       point = in_oval(middle, 0.266, 0.266, edit rng)
-      expect tile_at(scene, point) == index and opening_at(scene, point) == index
+      expect tile_at(scene, point) == index
+      if camera.tile_at(scene.tiles, point) == index and scene.tiles[index].cover != :old_forest {
+        expect opening_at(scene, point) == index
+      }
     }
   }
 }
@@ -94,10 +101,25 @@ test "a drag lays a tile that it passes near the middle of, if nothing hides tha
 ) {
   var rng = random.new(luck)
   scene = rugged_scene(lens, edit rng)
-  embers = embers_in(scene)
   for index in scene.openings {
     point = in_oval(top(scene.tiles[index]), 0.6, 0.6, edit rng)
-    if embers.any(((_, middle)) => middle.distance(point) <= 0.133) { continue }
     if camera.tile_at(scene.tiles, point) == index { expect opening_at(scene, point) == index }
+  }
+}
+
+test "over any ember, a drag lays only the tile that shows, and a forest only near its middle" (
+  luck: u16,
+  lens: Lens,
+) {
+  var rng = random.new(luck)
+  scene = rugged_scene(lens, edit rng)
+  for (_, middle) in embers_in(scene) {
+    for _ in 0..10 {
+      point = in_oval(middle, 0.266, 0.266, edit rng)
+      laid = opening_at(scene, point) else continue
+      expect laid == camera.tile_at(scene.tiles, point)
+      tile = scene.tiles[laid]
+      if tile.cover == :old_forest { expect top(tile).distance(point) <= 0.3 }
+    }
   }
 }
