@@ -12,10 +12,13 @@ pub fn tile_at(scene: Scene, point: Point) -> Int? {
   marks.ember_at(scene, point) else camera.tile_at(scene.tiles, point)
 }
 
-// The tile that a drag through this point lays lava on.
+// The tile that a drag through this point lays lava on. It's always the one that shows.
 pub fn opening_at(scene: Scene, point: Point) -> Int? {
-  if marks.ember_at(scene, point) is some(index) { return index }
   index = try camera.tile_at(scene.tiles, point)
-  is_near = camera.top(scene.tiles[index]).distance(point) <= drag_reach
-  if is_near and scene.openings.has(index) { index } else { none }
+  tile = scene.tiles[index]
+  is_near = camera.top(tile).distance(point) <= drag_reach
+
+  // A tile's own embers can stick out further, which mustn't cost a forest.
+  is_on_ember = tile.cover != :old_forest and marks.ember_at(scene, point) == index
+  if (is_near or is_on_ember) and scene.openings.has(index) { index } else { none }
 }
