@@ -64,6 +64,8 @@ pub fn pixel_of(tab: BrowserTab, q: Int, r: Int, right: F64 = 0.0) -> Point {
   camera_of(tab).to_pixels(camera.top(tile).moved(right, 0.0))
 }
 
+pub fn crater_of(tab: BrowserTab) -> Point { top_of(tab, 0, 0, down: -0.42) }
+
 pub fn point(tab: BrowserTab, q: Int, r: Int, right: F64 = 0.0) {
   pixel = pixel_of(tab, q, r, right)
   tab.point_at(css("#island"), pixel.x, pixel.y)
