@@ -1,9 +1,15 @@
 // What a drag lays, by mouse and by finger.
-import test_tabs
+import json
+import random
+import test_tabs { BrowserTab }
+import ./advice
+import ./paint/camera { Point }
 import ./player {
-  Hand, crater_of, drag, east, laid, lava_left, open_after, open_game, pick, ridge_moves, top_of,
-  words,
+  Hand, camera_of, saved_game, crater_of, drag, east, laid, lava_left, open_after, open_game, pick,
+  ridge_moves, top_of, words,
 }
+import ./referee
+import ./rules/journal { Journal, Move }
 
 with test_tabs
 
@@ -42,4 +48,54 @@ test "on a chart, the ember of a forest behind a ridge needs a press of its own"
   expect laid(tab) == [(0, -1), (-1, -1)] and lava_left(tab) == "11 of 13"
   drag(tab, hand, [top_of(tab, 0, -2, down: 0.22)])
   expect laid(tab) == [(0, -1), (-1, -1), (0, -2)] and lava_left(tab) == "10 of 13"
+}
+
+// A small window paints faster.
+fn open_small() -> BrowserTab {
+  tab = open_after([])
+  tab.resize(360, 640)
+  tab
+}
+
+// Starts again after these moves, and holds one drag through these points of the picture to the
+// rule.
+fn expect_rule_is_kept(tab: BrowserTab, hand: Hand, moves: [Move], path: [Point]) {
+  tab.store(:local, "journal", json.encode(Journal { island: 2 }))  // This ends any refusal.
+  tab.store(:local, "journal", json.encode(Journal { island: 1, moves }))
+  (before, view) = (saved_game(tab), camera_of(tab))
+  drag(tab, hand, path.map(point => view.to_pixels(point)))
+  after = saved_game(tab)
+  expect after.flow.starts_with(before.flow)
+  reason = referee.judge(before, path, after.flow[before.flow.size..])
+  line = if reason is some(obstacle) { advice.explain(obstacle) } else { advice.next_step(after) }
+  expect words(tab, ".advice").starts_with(line)
+}
+
+test "a straight drag from the crater to any of the coast keeps the rule" {
+  set_time_limit(3m)
+  tab = open_small()
+  tiles = saved_game(tab).tiles
+  crater = camera.crater(tiles[saved_game(tab).flow[0]])
+  coast = tiles.filter(
+    sea => sea.is_sea() and tiles.any(land => land.is_land() and land.place.touches(sea.place))
+  )
+  for tile in coast {
+    expect_rule_is_kept(tab, :mouse, [], [crater, camera.top(tile)])
+  }
+}
+
+test "a drag that wanders keeps the rule, on a new island and among ridges" {
+  set_time_limit(3m)
+  (tab, hand) = (open_small(), each(Hand.mouse, Hand.finger))
+  var rng = random.new(Int(hand))
+  for round in 0..16 {
+    moves = if round % 2 == 0 { [] } else { ridge_moves() }
+    game = Journal { island: 1, moves }.replay()
+    var path: List<Point> = [camera.crater(game.tiles[game.flow[0]])]
+    for _ in 0..3 {
+      path.push(path[path.size - 1].moved(7.0 * rng.float() - 3.5, 6.0 * rng.float() - 3.0))
+    }
+
+    expect_rule_is_kept(tab, hand, moves, path)
+  }
 }
