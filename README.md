@@ -21,9 +21,6 @@ The spec doesn't settle these. Each says what the game does today, and then the 
   Its text is kept under `journal.unread` at the next move. The page could show a notice.
 - **Should a game outlast a browser's crash?** It's in ordinary storage, of which a killed browser
   can lose the last minute. It could move to Stet's `:unsent` area, along with the existing saves.
-- **Should a drag pick an ember through a ridge?** On the charts, the ember of a tile behind a high
-  ridge can be drawn on the ridge, and a drag along it then lays that tile, even if it's old forest.
-  Such an ember could need a click of its own.
 
 ## How to play
 
@@ -35,7 +32,7 @@ The spec doesn't settle these. Each says what the game does today, and then the 
 - You can undo any move, one at a time, across turns and reloads. A lift is one move, and a pick
   that changes nothing is none.
 - The pointer is on whichever tile shows there, and never on one that's hidden behind it. So on the
-  volcano it neither lays nor lifts. But an ember can be picked wherever it's drawn.
+  volcano it neither lays nor lifts. But a press picks an ember wherever it's drawn.
 - A flow leaves bare rock one step higher, so old channels become ridges that push you elsewhere.
 - Plants come back in order. A tile keeps its earlier stages, and is a parent to each of them.
   Nothing grows in the crater.
@@ -57,6 +54,24 @@ The spec doesn't settle these. Each says what the game does today, and then the 
 
 The game is kept in your browser. An island's number always gives the same island. Beginning one
 replaces your game for good, so if you've made a move, the dialog warns you and starts on Cancel.
+
+### What a drag lays
+
+- A drag **aims** at a tile when it passes near its middle, within 0.3 of a tile's width. Passing
+  over the tile's own ember counts too, except on old forest.
+- If lava can't run onto that tile yet, the drag first lays the **fewest tiles** that would let it.
+  They come only from tiles that the pointer has crossed in this drag, edges included, and are never
+  old forest. A tie goes to the way that takes less lava, and then to the one that starts further
+  north, or else west. Each tile laid is a move of its own.
+- If there's no such way, or too little lava for both the way and the tile, none of it is laid. The
+  advice line gives the reason that a click would, for the first tile so refused since the drag last
+  laid one.
+- A drag goes only by the tile that shows. An ember that's drawn on another tile, or on the volcano,
+  needs a press of its own.
+
+**The limit of this rule** is that a drag can't show just what you meant. It may lay a tile that you
+only clipped, or leave out one that you meant. It never looks for a way round, so a straight drag
+still stops at a rise, or at a forest that it only grazes. Steer round those, or pick the embers.
 
 ## The rules that it keeps
 

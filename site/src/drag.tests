@@ -5,8 +5,8 @@ import test_tabs { BrowserTab }
 import ./advice
 import ./paint/camera { Point }
 import ./player {
-  Hand, camera_of, saved_game, crater_of, drag, east, laid, lava_left, open_after, open_game, pick,
-  ridge_moves, top_of, words,
+  Hand, camera_of, crater_of, drag, east, laid, lava_left, let_go, open_after, open_game, pick,
+  press_at, ridge_moves, saved_game, slide_to, top_of, words,
 }
 import ./referee
 import ./rules/journal { Journal, Move }
@@ -39,6 +39,38 @@ test "a drag with no way but through a forest, or uphill, lays nothing and says 
   pick(tab, east + [(4, -1)])
   drag(tab, hand, [top_of(tab, 4, -1), top_of(tab, 4, -2)])
   expect lava_left(tab) == "3 of 8" and words(tab, ".advice") == uphill
+}
+
+test "the advice is for the first tile that's refused after the last that's laid" {
+  (tab, hand) = (open_game(), each(Hand.mouse, Hand.finger))
+  pick(tab, east)
+
+  // This goes over the shallows at (4, -1), up the cliff at (4, -2), and on inland.
+  press_at(tab, hand, top_of(tab, 4, 0))
+  slide_to(tab, hand, top_of(tab, 4, -3))
+  expect laid(tab) == east + [(4, -1)] and words(tab, ".advice") == uphill
+  slide_to(tab, hand, top_of(tab, 5, -3))
+  expect laid(tab) == east + [(4, -1)] and words(tab, ".advice") == uphill
+  slide_to(tab, hand, top_of(tab, 5, -2))
+  expect laid(tab) == east + [(4, -1), (5, -2)] and words(tab, ".advice strong") == ""
+  slide_to(tab, hand, top_of(tab, 7, -2))
+  let_go(tab, hand)
+  expect lava_left(tab) == "0 of 8"
+  expect words(tab, ".advice") == "There isn't enough lava left for that tile."
+}
+
+test "a tile that an earlier drag crossed isn't laid by the next" {
+  (tab, hand) = (open_game(), each(Hand.mouse, Hand.finger))
+  drag(tab, hand, [top_of(tab, 0, 0), top_of(tab, 1, 0, down: 0.4)])
+  drag(tab, hand, [top_of(tab, 3, 0), top_of(tab, 2, 0)])
+  expect laid(tab) == [] and words(tab, ".advice") == out_of_touch
+}
+
+test "a drag that bends on its first tile doesn't cut the corner" {
+  // A straight line from the crater to (2, 0) would pass near the middle of (1, -1).
+  (tab, hand) = (open_game(), each(Hand.mouse, Hand.finger))
+  drag(tab, hand, [crater_of(tab), top_of(tab, 0, 0, down: 0.2), top_of(tab, 2, 0)])
+  expect laid(tab) == [(1, 0), (2, 0)]
 }
 
 test "on a chart, the ember of a forest behind a ridge needs a press of its own" {
@@ -93,7 +125,8 @@ test "a drag that wanders keeps the rule, on a new island and among ridges" {
     game = Journal { island: 1, moves }.replay()
     var path: List<Point> = [camera.crater(game.tiles[game.flow[0]])]
     for _ in 0..3 {
-      path.push(path[path.size - 1].moved(7.0 * rng.float() - 3.5, 6.0 * rng.float() - 3.0))
+      next = path[path.size - 1].moved(7.0 * rng.float() - 3.5, 6.0 * rng.float() - 3.0)
+      path.push(Point(next.x.clamp(-7.0, 7.0), next.y))  // A test's pointer can't leave the window.
     }
 
     expect_rule_is_kept(tab, hand, moves, path)

@@ -42,14 +42,16 @@ pub live shown_tiles = if @shown_turn == @game.history.size {
 // The tile under the pointer.
 pub var pointed: Int? = none
 
-// Why the lava wouldn't go where it was last sent.
+// Why the lava wouldn't go where it was last sent, and the journal as it stood then.
 pub var refusal: Obstacle? = none
+var refused_in: Journal? = none
 
 // A refusal or a look back is about the game as it stood, so any change ends it, from any tab.
 task keep_up {
   restart on @saved.value
 
-  @refusal = none
+  // One event of a drag can lay a tile and be refused the next, before this gets to run.
+  if @refused_in != @saved.value { @refusal = none }
   @looking_back = none
   watch.stop()
 }
@@ -78,7 +80,11 @@ pub fn begin(number: Int) {
 pub fn lay(target: Int) {
   if @game.is_over() { return }
   @refusal = @game.obstacle(target)
-  if @refusal is not none { return }
+  if @refusal is not none {
+    @refused_in = @saved.value
+    return
+  }
+
   @saved.change(it => it.add([:lay(target)]))
   sound.pour(@game.tiles[target].height())
 }

@@ -7,9 +7,19 @@ import ./paint/camera { Camera, Point }
 import ./paint/painter { Painter }
 import ./paint/scene { Scene }
 import ./play
+import ./rules/way { way_to }
 
 // A press that hasn't ended. If it ends without leaving `to_pick`, it lays or lifts that tile.
-data Stroke { pointer: Int, at: Point, to_pick: Int?, can_pour: Bool }
+data Stroke {
+  pointer: Int,
+  to_pick: Int?,
+  can_pour: Bool,
+  // Where the pointer has been since it last poured.
+  trail: List<Point>,
+  crossed: List<Int> = [],
+  // Whether it has been refused a tile since it last laid one.
+  is_stalled: Bool = false,
+}
 
 var stroke: Stroke? = none
 
@@ -34,7 +44,7 @@ fn press(event: PointerEvent) {
   play.point_at(aim.tile_at(@scene, at))
   is_second_finger = event.touch and @stroke is not none
   can_pour = play.pointed is not none and not is_second_finger
-  @stroke = Stroke { pointer: event.id, at, to_pick: play.pointed, can_pour }
+  @stroke = Stroke { pointer: event.id, to_pick: play.pointed, can_pour, trail: [at] }
 
   // A finger has to wait, since it may be the start of a pinch.
   if not event.touch { lay_first_tile() }
@@ -43,15 +53,20 @@ fn press(event: PointerEvent) {
 fn move(event: PointerEvent) {
   at = point_of(event)
   play.point_at(aim.tile_at(@scene, at))
-  held = @stroke else return
+  var held = @stroke else return
   if held.pointer != event.id { return }
-  if held.to_pick is some(first) and first == play.pointed { return }
-  if held.can_pour {
-    lay_first_tile()
-    pour_along(held.at, at)
+  held.trail.push(at)
+  if held.to_pick is none or held.to_pick != play.pointed {
+    if held.can_pour {
+      lay_first_tile()
+      pour_along_trail(edit held)
+    }
+
+    held.to_pick = none
+    held.trail = [at]
   }
 
-  @stroke = Stroke { ..held, at, to_pick: none }
+  @stroke = held
 }
 
 fn lay_first_tile() {
@@ -62,12 +77,27 @@ fn lay_first_tile() {
   play.lay(first)
 }
 
-// A quick drag skips over tiles between two events, so this visits the points between them.
-fn pour_along(from: Point, to: Point) {
-  steps = (from.distance(to) * 8.0).ceil().to_int_clamped(1, 200)
-  for step in 1..=steps {
-    point = from.toward(to, F64(step) / F64(steps))
-    if aim.opening_at(@scene, point) is some(target) { play.lay(target) }
+fn pour_along_trail(edit held: Stroke) {
+  trail = copy held.trail
+  pour_at(edit held, trail[0])
+  for i in 1..trail.size {
+    for point in aim.points_along(@scene.tiles, trail[i - 1], trail[i]) {
+      pour_at(edit held, point)
+    }
+  }
+}
+
+fn pour_at(edit held: Stroke, point: Point) {
+  shown = camera.tile_at(@scene.tiles, point) else return
+  if not held.crossed.has(shown) { held.crossed.push(shown) }
+  target = aim.target_at(@scene, point) else return
+  if play.game.flow.has(target) { return }
+  if way_to(play.game, held.crossed, target) is some(way) {
+    for index in way { play.lay(index) }
+    held.is_stalled = false
+  } else if not held.is_stalled {
+    play.lay(target)  // This is refused, for the reason that a click would be.
+    held.is_stalled = true
   }
 }
 

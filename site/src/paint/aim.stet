@@ -1,4 +1,5 @@
 // Which tile the pointer is on, at a point in the picture.
+import ../rules/tile { Tile }
 import ./camera { Point }
 import ./marks
 import ./scene { Scene }
@@ -12,13 +13,22 @@ pub fn tile_at(scene: Scene, point: Point) -> Int? {
   marks.ember_at(scene, point) else camera.tile_at(scene.tiles, point)
 }
 
-// The tile that a drag through this point lays lava on. It's always the one that shows.
-pub fn opening_at(scene: Scene, point: Point) -> Int? {
+// The tile that a drag through this point aims at. It's always the one that shows.
+pub fn target_at(scene: Scene, point: Point) -> Int? {
   index = try camera.tile_at(scene.tiles, point)
   tile = scene.tiles[index]
   is_near = camera.top(tile).distance(point) <= drag_reach
 
   // A tile's own embers can stick out further, which mustn't cost a forest.
   is_on_ember = tile.cover != :old_forest and marks.ember_at(scene, point) == index
-  if (is_near or is_on_ember) and scene.openings.has(index) { index } else { none }
+  if is_near or is_on_ember { index } else { none }
+}
+
+// A quick drag skips over tiles between two events, so this gives points on the line between them,
+// up to `to`. They crowd in wherever the tile changes, to catch a corner that's only clipped.
+pub fn points_along(tiles: [Tile], from: Point, to: Point) -> List<Point> {
+  is_same_tile = camera.tile_at(tiles, from) == camera.tile_at(tiles, to)
+  if from.distance(to) <= (if is_same_tile { 0.04 } else { 0.001 }) { return [to] }
+  middle = from.toward(to, 0.5)
+  points_along(tiles, from, middle) + points_along(tiles, middle, to)
 }

@@ -48,7 +48,7 @@ test "all of the volcano that no ember covers is the vent" (island: u16, luck: u
   for _ in 0..100 {
     point = on_volcano(top(scene.tiles[vent]), edit rng)
     if embers.any(((_, middle)) => middle.distance(point) <= 0.133) { continue }
-    expect tile_at(scene, point) == vent and opening_at(scene, point) is none
+    expect tile_at(scene, point) == vent and (target_at(scene, point) else vent) == vent
   }
 }
 
@@ -64,7 +64,7 @@ test "all of an ember picks its tile, and a drag lays it too where the tile show
       point = in_oval(middle, 0.266, 0.266, edit rng)
       expect tile_at(scene, point) == index
       if camera.tile_at(scene.tiles, point) == index and scene.tiles[index].cover != :old_forest {
-        expect opening_at(scene, point) == index
+        expect target_at(scene, point) == index
       }
     }
   }
@@ -91,19 +91,19 @@ test "a tile's top picks nothing that's behind it, except by an ember" (luck: u1
     point = in_oval(top(tile), 0.95, 0.75, edit rng)
     if embers.any(((_, middle)) => middle.distance(point) <= 0.133) { continue }
     expect tile_at(scene, point) is some(picked) and picked >= index
-    if opening_at(scene, point) is some(laid) { expect laid == tile_at(scene, point) }
+    if target_at(scene, point) is some(laid) { expect laid == tile_at(scene, point) }
   }
 }
 
-test "a drag lays a tile that it passes near the middle of, if nothing hides that" (
+test "a drag aims at a tile that it passes near the middle of, if nothing hides that" (
   luck: u16,
   lens: Lens,
 ) {
   var rng = random.new(luck)
   scene = rugged_scene(lens, edit rng)
-  for index in scene.openings {
-    point = in_oval(top(scene.tiles[index]), 0.6, 0.6, edit rng)
-    if camera.tile_at(scene.tiles, point) == index { expect opening_at(scene, point) == index }
+  for index, tile in scene.tiles {
+    point = in_oval(top(tile), 0.6, 0.6, edit rng)
+    if camera.tile_at(scene.tiles, point) == index { expect target_at(scene, point) == index }
   }
 }
 
@@ -116,10 +116,29 @@ test "over any ember, a drag lays only the tile that shows, and a forest only ne
   for (_, middle) in embers_in(scene) {
     for _ in 0..10 {
       point = in_oval(middle, 0.266, 0.266, edit rng)
-      laid = opening_at(scene, point) else continue
+      laid = target_at(scene, point) else continue
       expect laid == camera.tile_at(scene.tiles, point)
       tile = scene.tiles[laid]
       if tile.cover == :old_forest { expect top(tile).distance(point) <= 0.3 }
     }
+  }
+}
+
+test "however quick a drag is, it meets each tile that its line crosses" (luck: u16) {
+  var rng = random.new(luck)
+  tiles = rugged_scene(:nature, edit rng).tiles
+  from = in_oval(Point(0.0, 0.0), 12.0, 9.0, edit rng)
+  to = in_oval(from, 4.0, 4.0, edit rng)
+  met = ([from] + points_along(tiles, from, to)).map(point => camera.tile_at(tiles, point))
+
+  // A line can go in and out of one tile by the tip of another, so that is left out.
+  var crossed: List<Int?> = [camera.tile_at(tiles, from)]
+  for step in 1..=400 {
+    index = camera.tile_at(tiles, from.toward(to, F64(step) / 400.0))
+    if crossed[crossed.size - 1] != index { crossed.push(index) }
+  }
+
+  for i in 1..crossed.size - 1 {
+    expect met.has(crossed[i]) or crossed[i - 1] == crossed[i + 1]
   }
 }
