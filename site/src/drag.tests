@@ -82,6 +82,15 @@ test "on a chart, the ember of a forest behind a ridge needs a press of its own"
   expect laid(tab) == [(0, -1), (-1, -1), (0, -2)] and lava_left(tab) == "10 of 13"
 }
 
+test "opening the help ends a drag" {
+  (tab, hand) = (open_game(), each(Hand.mouse, Hand.finger))
+  press_at(tab, hand, top_of(tab, 1, 0))
+  tab.press("?")
+  slide_to(tab, hand, top_of(tab, 4, 0))
+  let_go(tab, hand)
+  expect laid(tab) == [(1, 0)] and tab.is_visible("Pour to the sea")
+}
+
 // A small window paints faster.
 fn open_small() -> BrowserTab {
   tab = open_after([])

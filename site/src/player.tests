@@ -86,9 +86,13 @@ pub fn press_at(tab: BrowserTab, hand: Hand, pixel: Point) {
 }
 
 pub fn slide_to(tab: BrowserTab, hand: Hand, pixel: Point) {
+  // A step can't name the canvas while it's behind a dialog.
+  target = css(if tab.count(css("dialog")) > 0 { "dialog" } else { "#island" })
+  (canvas, box) = (tab.bounding_box(css("#island")), tab.bounding_box(target))
+  to = pixel.moved(canvas.x - box.x, canvas.y - box.y)
   match hand {
-    :mouse => tab.point_at(css("#island"), pixel.x, pixel.y)
-    :finger => tab.finger_move(css("#island"), pixel.x, pixel.y)
+    :mouse => tab.point_at(target, to.x, to.y)
+    :finger => tab.finger_move(target, to.x, to.y)
   }
 }
 
