@@ -1,7 +1,7 @@
 // What a drag lays, by mouse and by finger.
 import json
 import random
-import test_tabs { BrowserTab }
+import test_tabs { BrowserTab, role }
 import ./advice
 import ./paint/camera { Point }
 import ./player {
@@ -139,5 +139,28 @@ test "a drag that wanders keeps the rule, on a new island and among ridges" {
     }
 
     expect_rule_is_kept(tab, hand, moves, path)
+  }
+}
+
+test "once any dialog has opened, a press changes nothing more, even after the dialog closes" {
+  set_time_limit(3m)
+  (tab, hand) = (open_small(), each(Hand.mouse, Hand.finger))
+
+  // The presses are on the vent, on lava and on an ember. Some never leave their tile.
+  for button in ["How to play", "New island"] {
+    for (from, to, closes_first) in [
+      (0, 4, false), (1, 1, false), (1, 4, true), (2, 2, true), (2, 4, false),
+    ] {
+      tab.store(:local, "journal", json.encode(Journal { island: 1, moves: [:lay(82)] }))
+      press_at(tab, hand, top_of(tab, from, 0))
+      tab.press_in(button, "enter")
+      expect tab.count(role(:dialog)) == 1
+      game = tab.stored(:local, "journal")
+      if closes_first { tab.press("escape") }
+      slide_to(tab, hand, top_of(tab, to, 0))
+      let_go(tab, hand)
+      expect tab.stored(:local, "journal") == game
+      if not closes_first { tab.press("escape") }
+    }
   }
 }
