@@ -68,6 +68,7 @@ replaces your game for good, so if you've made a move, the dialog warns you and 
   laid one.
 - A drag goes only by the tile that shows. An ember that's drawn on another tile, or on the volcano,
   needs a press of its own.
+- Opening a dialog ends a drag. If a finger was still on its first tile, that one is laid.
 
 **The limit of this rule** is that a drag can't show just what you meant. It may lay a tile that you
 only clipped, or leave out one that you meant. It never looks for a way round, so a straight drag

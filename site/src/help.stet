@@ -3,10 +3,14 @@ import widgets/dialog
 import widgets/shortcuts
 import ./keys
 import ./rules/terrain { turn_count }
+import ./stage
 
 var is_open = false
 
-pub fn open() { @is_open = true }
+pub fn open() {
+  stage.end_drag()
+  @is_open = true
+}
 
 pub view HowToPlay() {
   if @is_open {

@@ -1,6 +1,7 @@
 // The dialog for choosing an island.
 import widgets/dialog
 import ./play
+import ./stage
 
 const last_island = 99_999
 
@@ -8,7 +9,10 @@ type IslandNumber = Int where 1 <= it <= last_island, "Choose a number from 1 to
 
 var is_open = false
 
-pub fn open() { @is_open = true }
+pub fn open() {
+  stage.end_drag()
+  @is_open = true
+}
 
 pub view Chooser() {
   if @is_open {

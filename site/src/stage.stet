@@ -108,6 +108,13 @@ fn release(event: PointerEvent) {
   if held.to_pick is some(target) { play.lay_or_lift(target) }
 }
 
+// The canvas would go on hearing a press from behind a dialog, so opening one calls this.
+pub fn end_drag() {
+  // A finger's first tile has been waiting, where a mouse's is laid already.
+  if @stroke is some(held) and held.can_pour { lay_first_tile() }
+  @stroke = none
+}
+
 fn animate(canvas: HTMLCanvasElement) {
   var artist = Painter(canvas) else return
   loop {
