@@ -1,10 +1,18 @@
 import test_tabs { BrowserTab, css }
-import ./player { lava_left, open_after, open_game, pick, sleeps, words }
+import ./player { lava_left, open_after, open_game, pick, ridge_moves, sleeps, words }
 
 with test_tabs
 
 fn press_all(tab: BrowserTab, keys: Str) {
   for key in keys.split(' ') { tab.press(key) }
+}
+
+// Holds a key, after any that come before it, as in "ctrl z".
+fn hold(tab: BrowserTab, keys: Str, repeats: Int) {
+  held = keys.split(' ').list()
+  for key in held { tab.key_down(key) }
+  for _ in 0..repeats { tab.key_repeat(held[held.size - 1]) }
+  for key in held.reversed() { tab.key_up(key) }
 }
 
 test "a flow can be laid, lifted, hardened and undone by keyboard" {
@@ -45,6 +53,16 @@ test "holding Enter lays a tile, and doesn't lift it again" {
   tab.key_repeat("enter")
   tab.key_up("enter")
   expect lava_left(tab) == "7 of 8"
+}
+
+test "holding Ctrl+Z stops at the start of a turn" {
+  set_time_limit(2m)
+  tab = open_after(ridge_moves())
+  pick(tab, [(1, 0), (2, 0)])
+  hold(tab, "ctrl z", 30)
+  expect words(tab, ".timeline h2") == "Turn 4 of 14" and lava_left(tab) == "13 of 13"
+  hold(tab, "ctrl z", 30)
+  expect words(tab, ".timeline h2") == "Turn 3 of 14" and lava_left(tab) == "10 of 10"
 }
 
 test "each number key shows its own view" {
