@@ -1,5 +1,7 @@
+import json
 import test_tabs { BrowserTab, css }
-import ./player { lava_left, open_after, open_game, pick, ridge_moves, sleeps, words }
+import ./player { lava_left, open_after, open_game, pick, ridge_moves, saved_game, sleeps, words }
+import ./rules/journal { Journal, Move }
 
 with test_tabs
 
@@ -106,5 +108,22 @@ test "wherever the focus is, two presses cost no more than two Undos" {
     press_all(tab, "enter enter")
     expect (tab.stored(:local, "journal") else "").starts_with(all_but_two)
     tab.store(:local, "journal", game)
+  }
+}
+
+test "wherever the focus is, a key that's held takes back no more turns than one press" {
+  set_time_limit(3m)
+  keys = each("ctrl z", "enter", "shift enter", "space")
+  tab = open_after([])
+  tab.set_frame_rate(1)
+  tab.resize(360, 640)  // It paints faster.
+  lifted = ridge_moves() + [Move.lay(82), Move.lift(82)]
+  for (moves, turns_kept) in [(lifted, 3), (sleeps(3), 2), (sleeps(14), 13)] {
+    for control in ["Undo", "Heights", css("#island")] {
+      tab.store(:local, "journal", json.encode(Journal { island: 1, moves }))
+      tab.focus(control)
+      hold(tab, keys, 4)
+      expect saved_game(tab).history.size >= turns_kept
+    }
   }
 }
