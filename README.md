@@ -30,7 +30,8 @@ The spec doesn't settle these. Each says what the game does today, and then the 
 - A finger lays its first tile when it leaves that tile or the screen, so a pinch only zooms.
 - Pick a molten tile to lift it. It takes with it just the tiles that lava can no longer reach.
 - You can undo any move, one at a time, across turns and reloads. A lift is one move, and a pick
-  that changes nothing is none.
+  that changes nothing is none. Holding Ctrl+Z stops at the start of a turn: to undo the end of one
+  takes a fresh press, or the button.
 - The pointer is on whichever tile shows there, and never on one that's hidden behind it. So on the
   volcano it neither lays nor lifts. But a press picks an ember wherever it's drawn.
 - A flow leaves bare rock one step higher, so old channels become ridges that push you elsewhere.

@@ -22,12 +22,12 @@ var listener = shortcuts.Listener()
 pub fn press_anywhere(event: KeyEvent) {
   deed = @listener.press(event, commands) else return
 
-  // A key that's held a little too long mustn't sleep the game away.
+  // A key that's held a little too long mustn't sleep the game away, or unwind it.
   if event.repeat and deed != :undo { return }
   match deed {
     :harden => play.harden()
     :sleep => play.sleep_a_turn()
-    :undo => play.undo()
+    :undo => if event.repeat { play.undo_in_turn() } else { play.undo() }
     :nature => lens.toggle(:nature)
     :heights => lens.toggle(:heights)
     :ages => lens.toggle(:ages)

@@ -108,6 +108,8 @@ pub fn sleep_a_turn() {
 
 pub fn undo() { @saved.change(it => it.undo()) }
 
+pub fn undo_in_turn() { @saved.change(it => it.undo_in_turn()) }
+
 fn end_turn(move: Move) {
   @saved.change(it => it.add([move]))
   sound.end_turn(birds: score.count(@game.tiles, :honeycreepers))

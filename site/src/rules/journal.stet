@@ -82,6 +82,11 @@ pub fn Journal.undo(edit self) {
   _ = @moves.pop()
 }
 
+// Takes back the last move, unless that ended a turn.
+pub fn Journal.undo_in_turn(edit self) {
+  if @moves.last() is some(:lay(_) | :lift(_)) { @undo() }
+}
+
 // A move is written down just when it changes the game, and the journal then plays as the game with
 // that move made. Only the prover needs this.
 pub fn add_writes_down(before: Journal, move: Move) -> Bool {
