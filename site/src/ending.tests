@@ -1,5 +1,7 @@
 import test_tabs { BrowserTab, wait }
-import ./player { color_of, east, lava_left, open_game, pick, point, pour, words }
+import ./player {
+  color_of, east, lava_left, open_after, open_game, pick, point, pour, sleeps, words,
+}
 import ./rules/samples { long_game }
 
 with test_tabs
@@ -32,6 +34,15 @@ test "the best score is that of a finished game, and a worse ending doesn't repl
   expect words(tab, ".ending h2, .best") == "Lonely cinder: 129 points | Best 142"
   expect words(tab, ".ending p")
     == "You made 2 tiles of new land, and spared 9 of the 12 tiles of old forest."
+}
+
+test "a finished game has no rank to aim for, until Undo" {
+  tab = open_after(sleeps(13))
+  tab.click("Sleep")
+  expect words(tab, ".ending h2, .goal small") == "Lonely cinder: 140 points | Best 140"
+  expect not tab.screen().contains("Finish on")
+  tab.click("Undo")
+  expect words(tab, ".goal small") == "Finish on 250 for “Lichen shore” | Best 140"
 }
 
 test "an ending doesn't replace a better score that another tab has just saved" {
