@@ -45,6 +45,21 @@ test "a finished game has no rank to aim for, until Undo" {
   expect words(tab, ".goal small") == "Finish on 250 for “Lichen shore” | Best 140"
 }
 
+test "however far you look back, nothing speaks of play to come, and the best score stays" {
+  set_time_limit(2m)
+  tab = open_after([])
+  tab.store(:local, "best-score", "300")
+  to_come = ["Finish on", "next turn", "once it hardens", "lava left"]
+  pick(tab, east)
+  expect to_come.all(phrase => tab.screen().contains(phrase))
+  tab.store(:local, "journal", long_game)
+  for turn in 0..=14 {
+    tab.type("Look back", "{turn}")
+    screen = tab.screen()
+    expect to_come.filter(phrase => screen.contains(phrase)) == [] and screen.contains("Best 300")
+  }
+}
+
 test "an ending doesn't replace a better score that another tab has just saved" {
   tab = open_game()
   tab.store(:local, "journal", long_game)
