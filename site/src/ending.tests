@@ -27,7 +27,7 @@ test "the last turn brings a verdict, and no more lava can be laid" {
 
 test "the best score is that of a finished game, and a worse ending doesn't replace it" {
   tab = finished_game()
-  expect words(tab, ".goal small") == "Finish on 250 for “Lichen shore” | Best 142"
+  expect words(tab, ".goal small") == "Best 142"
   tab.click("Undo")
   pour(tab, [(0, 1), (0, 2), (1, 2), (2, 2)])
   tab.reload()

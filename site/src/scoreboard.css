@@ -25,5 +25,6 @@
 .prize-butterflies { color: #bfe3ff }
 .prize-honeycreepers { color: #ff6258 }
 
-.goal { display: flex; justify-content: space-between; margin-top: 0.5rem }
+.goal { display: flex; margin-top: 0.5rem }
+.best { margin-inline-start: auto }
 .score .goal small { color: var(--leaf) }

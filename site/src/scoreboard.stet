@@ -49,7 +49,7 @@ pub view Score() {
       for prize in Prize.all { <Row prize={prize}/> }
     </ul>
     <p class="goal">
-      if score.next_rank(@total) is some(rank) {
+      if not play.game.is_over() and score.next_rank(@total) is some(rank) {
         <small>"Finish on {rank.from} for “{rank.title}”"</small>
       }
       if play.best_score > 0 { <small class="best">"Best {play.best_score}"</small> }
