@@ -1,5 +1,7 @@
-import test_tabs { BrowserTab, TestColor }
-import ./player { color_of, open_game, pick, words }
+import test_tabs { BrowserTab, TestColor, css }
+import ./paint/camera { Point }
+import ./player { camera_of, color_of, open_game, pick, saved_game, words }
+import ./rules/hex { Hex }
 
 with test_tabs
 
@@ -38,4 +40,28 @@ test "a parent's range goes dark as soon as lava is laid on it" {
   lit = shade(tab, 2, 2)
   pick(tab, [(1, 2)])
   expect shade(tab, 2, 2).g < lit.g / 2
+}
+
+fn tiles_under_buttons(tab: BrowserTab) -> List<Hex> {
+  (tiles, view) = (saved_game(tab).tiles, camera_of(tab))
+  (canvas, box) = (tab.bounding_box(css("#island")), tab.bounding_box(css(".lenses .segmented")))
+  var covered = List<Hex>()
+  for down in 0..=8 {
+    for right in 0..=50 {
+      pixel = Point(
+        box.x - canvas.x + box.width * F64(right) / 50.0,
+        box.y - canvas.y + box.height * F64(down) / 8.0,
+      )
+      index = camera.tile_at(tiles, view.to_picture(pixel)) else continue
+      if not covered.has(tiles[index].place) { covered.push(tiles[index].place) }
+    }
+  }
+
+  covered
+}
+
+test "in a window of 897 by 500, the view buttons cover no tile" {
+  tab = open_game()
+  tab.resize(897, 500)
+  expect tiles_under_buttons(tab) == []
 }
