@@ -65,3 +65,16 @@ test "in a window of 897 by 500, the view buttons cover no tile" {
   tab.resize(897, 500)
   expect tiles_under_buttons(tab) == []
 }
+
+test "the view buttons cover no tile in a window of any shape" {
+  set_time_limit(3m)
+  tab = open_game()
+
+  // These are on both sides of each width at which the layout changes.
+  for width in [360, 896, 897, 1000, 1100, 1152, 1153, 1280] {
+    for height in [400, 500, 580, 660, 740, 1000] {
+      tab.resize(width, height)
+      expect (width, height, tiles_under_buttons(tab)) == (width, height, [])
+    }
+  }
+}
