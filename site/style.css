@@ -62,6 +62,11 @@ dialog h2 { font: 600 1.5rem/1.2 var(--font-heading) }
 .panel small { color: var(--faint); font-size: 0.78rem }
 .panel :is(ol, ul) { margin: 0; padding: 0; list-style: none }
 
+/* Here the map's corner has no room for the view buttons. */
+@media (max-width: 72rem) {
+  .game { grid-template: "island header" auto "island lenses" auto "island panel" minmax(0, 1fr) "controls panel" auto / minmax(0, 1fr) 21.5rem }
+}
+
 @media (max-width: 56rem) {
   .game {
     grid-template: "header" "island" min(84vw, 75dvh) "controls" "lenses" "panel" 1fr / minmax(0, 1fr);

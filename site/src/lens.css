@@ -3,6 +3,23 @@
 .segmented { background: var(--glass) }
 .segmented [aria-pressed="true"] { background: #ffffff26 }
 
+@media (56rem < width <= 72rem) {
+  .lenses {
+    grid-area: lenses;
+    place-self: stretch;
+    display: flex;
+    align-items: center;
+    gap: 0.5rem;
+    margin: 0;
+    padding: 0 1.25rem 0.6rem;
+    border-inline-start: 1px solid var(--rule);
+    background: var(--glass);
+  }
+
+  .lenses p { margin: 0; line-height: 1.2 }
+  .segmented { flex: none; background: #ffffff0d }
+}
+
 @media (max-width: 56rem) {
   .lenses { grid-area: lenses; place-self: center; margin: 0 0 0.9rem; text-align: center }
   .lenses p { max-width: none }
