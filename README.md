@@ -11,17 +11,6 @@ It's written in Stet, whose pages are experimental, and it has only been tried i
     stet prove
     stet release        # writes the site to site/dist
 
-## Questions for the owner
-
-The spec doesn't settle these. Each says what the game does today, and then the alternative.
-
-- **Should a lost game be recoverable?** Beginning an island replaces the game after a warning, and
-  there's no Redo, so holding Ctrl+Z unwinds a game for good. The page could keep what it drops.
-- **Should a damaged save be announced?** It opens as a new game on island 1, and nothing is said.
-  Its text is kept under `journal.unread` at the next move. The page could show a notice.
-- **Should a game outlast a browser's crash?** It's in ordinary storage, of which a killed browser
-  can lose the last minute. It could move to Stet's `:unsent` area, along with the existing saves.
-
 ## How to play
 
 - **Drag from the volcano to the sea,** or pick the embers one by one, and then **let it harden**.
@@ -51,10 +40,20 @@ The spec doesn't settle these. Each says what the game does today, and then the 
 - The field notes count on no more turns than the game has left. When you look back, they're as they
   were when that turn began, so they don't know of the flow that came next.
 - After the last turn you can look back, or watch the island grow, until the game next changes in
-  any tab. The best score is that of any game that you've finished, on any island.
+  any tab. The best score is that of any game that you've finished, on any island. The rank to aim
+  for shows only until the game is over.
 
 The game is kept in your browser. An island's number always gives the same island. Beginning one
 replaces your game for good, so if you've made a move, the dialog warns you and starts on Cancel.
+
+If the save can't be read, island 1 opens, and says "Your saved game couldn't be read, so this is a
+new one." That shows until the next move or new island, when the old text is kept under
+`journal.unread`.
+
+**Two limits:**
+
+- There's no Redo, so a move that you undo has to be made again by hand.
+- The game is in the browser's ordinary storage, so a browser's crash can lose the last minute of it.
 
 ### What a drag lays
 

@@ -49,6 +49,13 @@ body { margin: 0; background: var(--ocean) }
 .masthead h1 { font: 600 1.7rem/1.2 var(--font-heading) }
 .masthead p { margin-block: 0.25rem 0.4rem; font-size: 0.88rem; line-height: 1.35 }
 .masthead em { color: var(--leaf) }
+
+/* A notice takes the first line's place, so that the island doesn't move in mid-drag when it goes. */
+.lead { display: grid }
+.lead p { grid-area: 1 / 1 }
+.lead p:not(:last-child) { visibility: hidden }
+.lead [role="alert"] { align-content: center; padding-inline: 0.5rem; border-radius: 6px; background: var(--alarm); color: #2a0f0a }
+
 .tools { display: flex; align-items: center; margin-inline-end: -0.5rem }
 .island-number { flex: 1; color: var(--faint); font-size: 0.88rem }
 

@@ -34,7 +34,12 @@ view Page() {
 view Masthead() {
   <header class="masthead">
     <h1><em>"Green"</em>" After the Lava"</h1>
-    <p>"Pour lava to the sea to make new land. Spare the old forest, which has to seed it."</p>
+    <div class="lead">
+      <p>"Pour lava to the sea to make new land. Spare the old forest, which has to seed it."</p>
+      if play.is_save_unreadable {
+        <p role="alert">"Your saved game couldn't be read, so this is a new one."</p>
+      }
+    </div>
     <div class="tools">
       <span class="island-number">"Island {play.island}"</span>
       <button class="ghost small" on.click={help.open()}>"How to play"</button>

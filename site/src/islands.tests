@@ -1,4 +1,4 @@
-import test_tabs { css }
+import test_tabs { BrowserTab, css }
 import ./player { east, lava_left, open_game, pick, pour, words }
 import ./rules/samples { long_game }
 
@@ -82,6 +82,75 @@ test "a doctored or damaged save gains nothing" {
   tab.store(:local, "journal", each(`{"island":1,"moves":[{"lay":0},{"lay":999},"harden"]}`, "]["))
   tab.reload()
   expect lava_left(tab) == "8 of 8" and words(tab, ".prize-land .tally") == "Land × 40"
+}
+
+const damaged = `{"island":2027,"moves":[{"lay":8`
+const notice = "Your saved game couldn't be read, so this is a new one."
+
+fn open_damaged() -> BrowserTab {
+  tab = open_game()
+  tab.set_reduced_motion(true)
+  expect not tab.is_visible(notice)
+  tab.store(:local, "journal", damaged)
+  tab.reload()
+  expect tab.is_visible(notice) and words(tab, ".island-number") == "Island 1"
+  tab
+}
+
+test "a save that can't be read is announced until a move or a new island, and its text is kept" {
+  tab = open_damaged()
+  match each("lay", "sleep", "restart") {
+    "lay" => pick(tab, [(1, 0)])
+    "sleep" => tab.click("Sleep")
+    else => {
+      tab.click("New island")
+      tab.click("Restart island 1")
+    }
+  }
+
+  expect not tab.is_visible(notice) and tab.stored(:local, "journal.unread") == damaged
+  tab.press("ctrl+z")
+  tab.reload()
+  expect not tab.is_visible(notice) and tab.stored(:local, "journal.unread") == damaged
+}
+
+test "the notice outlasts all that isn't a move" {
+  tab = open_damaged()
+  pick(tab, [(0, 0), (3, 0)])
+  expect tab.is_visible(notice)
+  for key in ["ctrl+z", "h", "2"] { tab.press(key) }
+  tab.key_down("ctrl")
+  tab.key_down("z")
+  tab.key_repeat("z")
+  tab.key_up("z")
+  tab.key_up("ctrl")
+  expect tab.is_visible(notice)
+  tab.reload()
+  expect tab.is_visible(notice) and tab.stored(:local, "journal") == damaged
+}
+
+test "the notice goes at a move that can't be saved, or one in another tab" {
+  tab = open_damaged()
+  if each(true, false) {
+    tab.set_storage_full(true)
+    pick(tab, [(1, 0)])
+  } else {
+    pick(open_game(), [(1, 0)])
+  }
+
+  expect lava_left(tab) == "7 of 8" and not tab.is_visible(notice)
+  pick(tab, [(0, 0)])
+  expect not tab.is_visible(notice)
+  tab.click("Undo")
+  expect lava_left(tab) == "8 of 8" and not tab.is_visible(notice)
+}
+
+test "the island stays where it is when the notice goes" {
+  tab = open_damaged()
+  tab.resize(each(360, 600, 1000), 640)
+  box = tab.bounding_box(css("#island"))
+  pick(tab, [(1, 0)])
+  expect not tab.is_visible(notice) and tab.bounding_box(css("#island")) == box
 }
 
 test "a new island warns first, needs a number, and starts afresh" {

@@ -15,6 +15,9 @@ pub live island = @saved.value.island
 pub live game = @saved.value.replay()
 pub live can_undo = not @saved.value.moves.is_empty()
 
+// If storage is full, the text that couldn't be read is still there after a move.
+pub live is_save_unreadable = @saved.is_unreadable and not @saved.has_failed
+
 // The island as it would be if the flow hardened now.
 pub live forecast: List<Tile>? = if @game.can_harden() {
   after_turn(@game.tiles, @game.flow)
@@ -74,6 +77,9 @@ pub action watch() {
 
 pub fn begin(number: Int) {
   @refusal = none
+
+  // A slot skips a value that it seems to have, so island 1 alone wouldn't replace a damaged save.
+  if @is_save_unreadable { @saved.set(Journal { island: 0 }) }
   @saved.set(Journal { island: number })
 }
 
