@@ -6,12 +6,14 @@ import ./help
 import ./islands
 import ./keys
 import ./lens
+import ./paint/lettering { CanvasLettering, Lettering }
 import ./play
 import ./scoreboard { Score, Timeline }
 import ./sound { MuteButton }
 import ./speaker { Speaker, WebAudio }
 import ./stage { Island }
 
+with Lettering = CanvasLettering {}
 with Speaker = WebAudio {}
 
 view Page() {

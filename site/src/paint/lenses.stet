@@ -4,6 +4,7 @@ import ../rules/growth
 import ../rules/tile { Cover, Tile }
 import ./brush { Pen }
 import ./camera { top }
+import ./lettering { Lettering }
 import ./scene { Lens, Scene }
 
 // The number that a chart gives this tile.
@@ -33,24 +34,8 @@ pub fn paint_tint(pen: Pen, lens: Lens, tile: Tile) {
 pub fn paint_numbers(pen: Pen, scene: Scene) {
   for tile in scene.tiles {
     if tile.is_sea() { continue }
-    paint_number(pen, tile, reading(scene.lens, tile))
+    Lettering.write(pen, "{reading(scene.lens, tile)}", top(tile))
   }
-}
-
-fn paint_number(pen: Pen, tile: Tile, number: Int) {
-  pen.save()
-  pen.translate(top(tile).x, top(tile).y)
-
-  // A browser won't use a font that's less than a pixel high, as this is in the picture's units.
-  pen.scale(0.01, 0.01)
-  pen.font = "700 32px system-ui, sans-serif"
-  pen.text_align = :center
-  pen.line_width = 8
-  pen.stroke_style = "#10202c"
-  pen.stroke_text("{number}", 0, 4)
-  pen.fill_style = "#ffffff"
-  pen.fill_text("{number}", 0, 4)
-  pen.restore()
 }
 
 // Outlines a tile that one of these parents could seed, and darkens any other.
