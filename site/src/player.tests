@@ -53,8 +53,8 @@ pub fn camera_of(tab: BrowserTab) -> Camera {
 
 // Where a tile's top is on the canvas now that flows have raised it, or a spot that's below that.
 pub fn top_of(tab: BrowserTab, q: Int, r: Int, down: F64 = 0.0) -> Point {
-  tile = saved_game(tab).tiles.first_where(tile => tile.place == Hex { q, r })
-    else panic("no such tile")
+  tile =
+    saved_game(tab).tiles.first_where(tile => tile.place == Hex { q, r }) else panic("no such tile")
   camera_of(tab).to_pixels(camera.top(tile).moved(0.0, down))
 }
 

@@ -1,5 +1,5 @@
-// A slow model of the rule for a drag, from README.md's words. The rule lets a tie go either way, so
-// this follows the tiles that were really laid, and checks each of them.
+// A slow model of the rule for a drag, from README.md's words. The rule lets a tie go either way,
+// so this follows the tiles that were really laid, and checks each of them.
 import ./paint/camera { Point, top }
 import ./rules/flow { Obstacle }
 import ./rules/game { Game }
@@ -64,7 +64,9 @@ fn tiny_steps(path: [Point]) -> List<Point> {
   var points: List<Point> = [path[0]]
   for i in 1..path.size {
     count = (path[i - 1].distance(path[i]) * 300.0).ceil().to_int_clamped(low: 1)
-    for step in 1..=count { points.push(path[i - 1].toward(path[i], F64(step) / F64(count))) }
+    for step in 1..=count {
+      points.push(path[i - 1].toward(path[i], F64(step) / F64(count)))
+    }
   }
 
   points

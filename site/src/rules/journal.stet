@@ -84,6 +84,10 @@ pub fn Journal.undo(edit self) {
 
 // Takes back the last move, unless that ended a turn.
 pub fn Journal.undo_in_turn(edit self) {
+  claim @island == old @island and (old @moves).starts_with(@moves)
+  claim every move in (old @moves)[@moves.size..] { move != :harden and move != :sleep }
+  claim if (old @moves).last() is some(:lay(_) | :lift(_)) { @moves.size == old @moves.size - 1 }
+
   if @moves.last() is some(:lay(_) | :lift(_)) { @undo() }
 }
 
