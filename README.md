@@ -61,8 +61,8 @@ new one." That shows until the next move or new island, when the old text is kep
   over the tile's own ember counts too, except on old forest.
 - If lava can't run onto that tile yet, the drag first lays the **fewest tiles** that would let it.
   They come only from tiles that the pointer has crossed in this drag, edges included, and are never
-  old forest. A tie goes to the way that takes less lava, and then to the one that starts further
-  north, or else west. Each tile laid is a move of its own.
+  old forest. A tie goes to the way that takes less lava, and then by the tiles' order on the map.
+  Each tile laid is a move of its own.
 - If there's no such way, or too little lava for both the way and the tile, none of it is laid. The
   advice line gives the reason that a click would, for the first tile so refused since the drag last
   laid one.
@@ -82,6 +82,7 @@ These are **proved**, for any island and any moves, in site/src/rules/.
 |-|-|
 | Lava never runs uphill, and every flow connects to the vent. A flow starts there, and each later tile touches an earlier one that's at least as high. The sea counts as level, whatever its depth. No flow has a tile twice, or more lava than its turn brought. All this holds for each past flow too, on the island as it stood then. | `Game`, `feeds` |
 | A tile can be laid if, and only if, it isn't molten, the flow can run onto it, and there's enough lava left. Just those tiles are listed for embers. Land takes 1 lava, and the sea its depth. | `Game.lay`, `Game.openings`, `Game.lava_left` |
+| A way that's found for a drag runs from the flow to its target, never uphill, and there's lava for all of it. Apart from the target, it has only tiles from the list of those crossed, and no old forest. A tile that a click could lay needs no others. | `way_to` |
 | Any molten tile but the vent can be lifted. The flow is then exactly the remaining tiles that lava can reach from the vent without running uphill. | `Game.lift`, `after_lift` |
 | A flow hardens if, and only if, it has reached the sea and the game isn't over. The next turn starts with only the vent molten, and only its own lava. | `Game.harden`, `Game.sleep` |
 | Land is never lost, and only lava makes more. It makes land of height 1 from the sea, and raises any land but the crater by one step. Lava kills all that it covers, and nothing else. Old forest never comes back. | `after_turn` |
@@ -90,6 +91,7 @@ These are **proved**, for any island and any moves, in site/src/rules/.
 | Each tile's age is exactly the turns since it was last covered. One that you've never covered counts on from the age that it began with. | `Game` |
 | No move changes the island that you began with, the lava that each turn brings, or a turn that's over. Looking back gives the island as it really stood. | `Game`, `Game.tiles_after` |
 | A move gets into the journal just when the rules allow it, which is just when it changes the game. Each kind of move does its own job. The journal then plays as the game with that move made, and one Undo gives both exactly as they were before it. | `make`, `add_writes_down`, `undo_takes_back` |
+| The Undo of a held key takes back a last move that laid or lifted a tile, and never one that ended a turn. | `Journal.undo_in_turn` |
 | An island's score is as described above, both for each prize and in total. | `score.count`, `score.total` |
 
 **Where the proofs stop:**
@@ -97,7 +99,8 @@ These are **proved**, for any island and any moves, in site/src/rules/.
 - A proof covers the calls that return, so it doesn't rule out a panic.
 - They take the first island as given, with its plants and its supplies of lava.
 - The journal's are for moves that are added one at a time, as the page adds them.
-- None is about the page: which move a press makes, what's saved, or what's shown.
+- None is about the page: which move a press or a key makes, which tiles a drag crosses or aims
+  at, what's saved, or what's shown.
 
 These are **only tested**:
 
@@ -108,11 +111,17 @@ These are **only tested**:
   Random journals, as in a doctored save, open without a panic.
 - An island's first plants, and that its first flow can spare the forest.
 - The reason that's given for a refusal.
+- That a drag's way is found whenever there is one, and has the fewest tiles. That, and whole drags
+  on the page by mouse and by finger, are compared with a slow model.
+- That a drag goes only by the tile that shows, and that a dialog ends it.
 - The score's forecast, the ranks, the best score and the field notes.
 - That a press on the volcano never changes the flow, that the pointer never reaches through a tile,
   and that all of an ember picks its tile.
-- Saving, also from two tabs, the buttons, the rest of the pointer, the keys and what the page shows.
-  The picture is checked at a few pixels.
+- Saving, also from two tabs, the notice of a damaged save, the buttons, the rest of the pointer, the
+  keys and what the page shows. The picture is checked at a few pixels.
+- That the charts give each tile of land its true height and age. The tests read the text that's sent
+  to be painted, and measure two of the numbers on the canvas.
+- That the view buttons cover no tile of a new island, in 48 sizes of window.
 - That a pinch changes nothing, and that Enter twice on any control doesn't lose the game.
 - That lava sounds deeper as it runs down, and that no tone is sent while the page is muted, or
   before the browser allows sound.
@@ -120,18 +129,20 @@ These are **only tested**:
 These are **checked at run time**, and panic if they fail: that an island has a vent, and any index
 or sum that the compiler couldn't prove safe.
 
-What the browser makes of the tones, and the digits that are painted on the charts, aren't checked
-at all.
+What the browser makes of the tones, and the shapes of the digits on the charts, aren't checked at
+all.
 
 ## The code
 
 In site/src/, rules/ has the game, with no vars or views, and paint/ has the picture. play.stet has
 the state: a journal of moves, which is played again through the rules after each change. speaker.stet
-is the port for sound, and each of the other files is one part of the page.
+is the port for sound, paint/lettering.stet is the one for the charts' numbers, and each of the other
+files is one part of the page.
 
 It uses Stet's look, icons, dialog and shortcuts, and leaves these parts:
 
 - extra/undo, since Undo here drops the journal's last move, and so outlasts a reload.
 - extra/zoomable, since a drag has to lay lava and can't also pan.
 - extra/data_table, since the score is a fixed list of four lines, with nothing to sort or filter.
-- Toasts and tooltips, since advice and field notes would cover the island. Each has its own place.
+- Toasts and tooltips, since advice and field notes would cover the island. Each has its own place,
+  as does the notice of a damaged save, which has to stay until the next move.
