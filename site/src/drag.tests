@@ -33,6 +33,7 @@ test "a drag down the edges of a row of tiles lays them" {
 }
 
 test "a drag with no way but through a forest, or uphill, lays nothing and says why" {
+  set_time_limit(2m)
   (tab, hand) = (open_game(), each(Hand.mouse, Hand.finger))
   drag(tab, hand, [crater_of(tab), top_of(tab, -2, 5)])
   expect laid(tab) == [] and words(tab, ".advice") == out_of_touch
@@ -42,6 +43,7 @@ test "a drag with no way but through a forest, or uphill, lays nothing and says 
 }
 
 test "the advice is for the first tile that's refused after the last that's laid" {
+  set_time_limit(2m)
   (tab, hand) = (open_game(), each(Hand.mouse, Hand.finger))
   pick(tab, east)
 

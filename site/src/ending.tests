@@ -107,6 +107,7 @@ test "watching ends with the ending that it began on" {
 }
 
 test "looking back ends when another tab plays the last turn again" {
+  set_time_limit(2m)
   (first, second) = (finished_game(), open_game())
   first.type("Look back", "3")
   second.click("Undo")

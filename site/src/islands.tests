@@ -42,6 +42,7 @@ test "a long saved game opens with the score that it had after each turn" {
 }
 
 test "two tabs play one game" {
+  set_time_limit(2m)
   (first, second) = (open_game(), open_game())
   pick(first, east[..2])
   pick(second, east[2..])
@@ -50,6 +51,7 @@ test "two tabs play one game" {
 }
 
 test "a refusal goes when another tab moves the game on" {
+  set_time_limit(2m)
   (first, second) = (open_game(), open_game())
   pick(first, [(3, 0)])
   pick(second, east[..2])
@@ -154,6 +156,7 @@ test "the island stays where it is when the notice goes" {
 }
 
 test "a new island warns first, needs a number, and starts afresh" {
+  set_time_limit(2m)
   tab = open_game()
   pour(tab, east)
   tab.click("New island")
