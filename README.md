@@ -37,6 +37,7 @@ It's written in Stet, whose pages are experimental, and it has only been tried i
   Here each tile counts only as its latest stage, and old forest counts as trees.
 - Point at a tile to see what it's waiting for. "Heights" and "Ages" chart the island, and picking a
   plant in the guide shows how far it can spread. Press `?` for the keys.
+- On a chart, a number is small and dim if either tile just in front is at least 4 steps higher.
 - The field notes count on no more turns than the game has left. When you look back, they're as they
   were when that turn began, so they don't know of the flow that came next.
 - After the last turn you can look back, or watch the island grow, until the game next changes in
@@ -54,6 +55,33 @@ new one." That shows until the next move or new island, when the old text is kep
 
 - There's no Redo, so a move that you undo has to be made again by hand.
 - The game is in the browser's ordinary storage, so a browser's crash can lose the last minute of it.
+
+### Looking ahead
+
+The **outlook** is how the game would go if the flow hardened now, and the volcano then slept to the
+end. If the flow can't harden yet, it's the outlook of sleeping now. It follows every move and Undo,
+from any tab. Looking ahead is no move, and nothing about it is saved.
+
+- Until the game is over, every view gives the outlook's final score, as in "Heading for 140". If the
+  flow can harden, "(+2)" says how that compares with sleeping now.
+- **Future** (key 4) shows the outlook's plants, wildlife and score after the turn that "Look ahead"
+  picks. The turn, the lava and the rank to aim for stay today's. When the game ends, Future gives
+  way to Island, and Undo doesn't bring it back.
+- The slider starts at 14, also after a reload or a new island. It keeps its turn until that's over,
+  and then moves up to the current one. Undo doesn't move it back. If another tab restarts the same
+  island after one move or none, this tab can't tell that from Undo, and keeps its turn.
+- You can go on playing there, since tiles stand at today's heights, with today's embers. Molten
+  tiles show as lava until the flow can harden, and then show what will grow on them, in a glowing
+  rim.
+- A tile is **set back** if the flow spares it, but at the turn shown it's at an earlier stage than
+  if you slept now. Each has a dashed violet outline, and a line counts them.
+- The field notes give a tile's name and age at the turn shown, and no height or wildlife. Then comes
+  its **timetable**: each plant that it lacks today, or will lose to the flow, with the turn at whose
+  end it arrives. The first that never arrives ends the list, with "the rock is too young" if that's
+  still so after turn 14, and otherwise "no seed in time". Sea that stays sea, the vent, and spared
+  trees and old forest keep their usual sentence.
+- A flow that can't harden yet buries nothing in the outlook, so the notes on its tiles are those of
+  sleeping now.
 
 ### What a drag lays
 
