@@ -1,0 +1,41 @@
+import random { Rng }
+import ./terrain
+
+// A game of random flows, stopped partway through any of its turns.
+pub fn random_game(island: Int, edit rng: Rng) -> Game {
+  var game = terrain.new_game(island)
+  for turn in 0..=rng.below(terrain.turn_count) {
+    if turn > 0 { expect game.harden() or game.sleep() }
+    for _ in 0..rng.below(600) { _ = game.lay(rng.below(game.tiles.size)) }
+  }
+
+  game
+}
+
+// Really plays the game to its end.
+pub fn played_out(take game: Game, may_harden: Bool) -> Game {
+  if may_harden { _ = game.harden() }
+  while game.sleep() {}
+  game
+}
+
+test "an outlook comes true in every turn" (island: u16, luck: u16, may_harden: Bool) {
+  var rng = random.new(luck)
+  game = random_game(island, edit rng)
+  ahead = (if may_harden { of(game) } else { of_sleeping(game) }) else panic("the game is over")
+  ended = played_out(game, may_harden)
+  expect (ahead.first_turn, ahead.last_turn()) == (game.history.size + 1, 14)
+  expect ahead.covered == ended.history[game.history.size]
+  for turn in ahead.first_turn..=14 { expect ahead.after(turn) == ended.tiles_after(turn) }
+  expect ahead.final_score() == score.total(ended.tiles)
+}
+
+test "a flow counts only once it can harden, and a finished game has no outlook" {
+  var game = terrain.new_game(1)
+  for index in 82..=84 { expect game.lay(index) }
+  expect of(game) == of_sleeping(game) and of(game)?.final_score() == 140
+  expect game.lay(85)
+  expect of(game)?.final_score() == 142 and of_sleeping(game)?.final_score() == 140
+  ended = played_out(game, true)
+  expect of(ended) is none and of_sleeping(ended) is none
+}
