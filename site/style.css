@@ -43,6 +43,9 @@ body { margin: 0; background: var(--ocean) }
 
 .actions { display: flex; gap: 0.4rem }
 
+.gain { color: var(--leaf) }
+.loss { color: var(--alarm) }
+
 .masthead, .panel { padding-inline: 1.25rem; border-inline-start: 1px solid var(--rule); background: var(--glass) }
 
 .masthead { grid-area: header; padding-block: 1rem 0.6rem }

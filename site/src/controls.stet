@@ -1,4 +1,5 @@
-// The bar under the island: the lava that's left, a line of advice, and the ways to end a turn.
+// The bar under the island: the lava that's left, the score that it's heading for, a line of
+// advice, and the ways to end a turn.
 import icons { Icon }
 import ./advice
 import ./play
@@ -13,7 +14,10 @@ pub view Controls() {
       }
       if advice.warning(play.game) is some(warning) { " " <strong>{warning}</strong> }
     </p>
-    <Gauge left={play.game.lava_left()} supply={play.game.supply()}/>
+    <div class="standing">
+      <Gauge left={play.game.lava_left()} supply={play.game.supply()}/>
+      <Heading/>
+    </div>
     <div class="actions">
       <button class="ghost" disabled={not play.can_undo} on.click={play.undo()}>
         <Icon name={icons.undo_2}/>"Undo"
@@ -33,4 +37,20 @@ view Gauge(left: Int, supply: Int) {
       for i in 0..supply { <i class.spent={i >= left}></i> }
     </div>
   </div>
+}
+
+view Heading() {
+  live total = play.ahead?.final_score()
+  live if_asleep = play.asleep?.final_score()
+
+  if @total is some(total) {
+    <p class="heading">
+      "Heading for {total}"
+      if play.game.can_harden() and @if_asleep is some(if_asleep) {
+        change = total - if_asleep
+        if change >= 0 { <b class="gain">" (+{change})"</b> }
+        if change < 0 { <b class="loss">" (−{-change})"</b> }
+      }
+    </p>
+  }
 }

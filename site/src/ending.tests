@@ -49,7 +49,7 @@ test "however far you look back, nothing speaks of play to come, and the best sc
   set_time_limit(2m)
   tab = open_after([])
   tab.store(:local, "best-score", "300")
-  to_come = ["Finish on", "next turn", "once it hardens", "lava left"]
+  to_come = ["Finish on", "next turn", "once it hardens", "lava left", "Heading for"]
   pick(tab, east)
   expect to_come.all(phrase => tab.screen().contains(phrase))
   tab.store(:local, "journal", long_game)

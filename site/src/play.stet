@@ -2,6 +2,7 @@
 import storage
 import ./rules/flow { Obstacle }
 import ./rules/journal { Journal, Move }
+import ./rules/outlook
 import ./rules/score
 import ./rules/tile { Tile }
 import ./rules/turn { after_turn }
@@ -24,6 +25,12 @@ pub live forecast: List<Tile>? = if @game.can_harden() {
 } else {
   none
 }
+
+// How the game would go without this flow. That's the same all turn, so a drag needn't wait for it.
+live turn_start = @game.without_flow()
+pub live asleep = outlook.of_sleeping(@turn_start)
+
+pub live ahead = if @game.can_harden() { outlook.of(@game) } else { @asleep }
 
 // Once the game is over, the page can show the island after any number of turns.
 var looking_back: Int? = none

@@ -12,6 +12,9 @@ const first_tiles = terrain.new_game(1).tiles
 
 pub const east: List<(Int, Int)> = [(1, 0), (2, 0), (3, 0), (4, 0)]
 
+// This flow buries four tiles of old forest.
+pub const through_forest: List<(Int, Int)> = [(0, 1), (0, 2), (1, 2), (1, 1), (2, 2)]
+
 pub fn open_game() -> BrowserTab {
   tab = open_blank_tab()
   tab.set_frame_rate(4)
@@ -28,6 +31,17 @@ pub fn open_after(moves: [Move]) -> BrowserTab {
 }
 
 pub fn sleeps(count: Size) -> List<Move> { List.filled(count, Move.sleep) }
+
+pub fn lays(places: [(Int, Int)]) -> List<Move> {
+  places.map(
+    ((q, r)) => Move.lay(
+      first_tiles.find_where(tile => tile.place == Hex { q, r }) else panic("no such tile")
+    )
+  )
+}
+
+// Ten turns of sleep, but for the east run in turn 8.
+pub fn turn_11() -> List<Move> { sleeps(7) + lays(east) + [Move.harden] + sleeps(2) }
 
 // Three turns that raise (0, -1) and (-1, -1) to height 7, in front of old forest at height 3.
 pub fn ridge_moves() -> List<Move> {

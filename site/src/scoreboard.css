@@ -17,8 +17,6 @@
 .score li { display: flex; align-items: center; gap: 0.7rem; margin: 0.35rem 0 0; font-size: 1.2rem }
 .score li div { flex: 1; display: grid; line-height: 1.25 }
 .tally, .points { color: var(--foreground); font-size: 0.92rem; font-variant-numeric: tabular-nums }
-.gain { color: var(--leaf) }
-.loss { color: var(--alarm) }
 
 .prize-land { color: #c9bfb4 }
 .prize-old_forest { color: #4fc7a0 }

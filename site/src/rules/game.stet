@@ -177,6 +177,13 @@ fn Game.end_turn(edit self, take covered: List<Int>) {
   @flow = [@flow[0]]
 }
 
+// The game as it stood when this turn began.
+pub fn Game.without_flow(self) -> Game {
+  claim result.tiles == @tiles and result.history == @history and result.supplies == @supplies
+
+  Game { ..self, flow: [@flow[0]] }
+}
+
 // The island as it stood after this many turns.
 pub fn Game.tiles_after(self, turns: Int) -> List<Tile> {
   claim result == island_after(@first_tiles, @history[..turns])
