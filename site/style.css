@@ -73,7 +73,7 @@ dialog h2 { font: 600 1.5rem/1.2 var(--font-heading) }
 .panel :is(ol, ul) { margin: 0; padding: 0; list-style: none }
 
 /* Here the map's corner has no room for the view buttons. */
-@media (max-width: 72rem) {
+@media (width < 80rem) {
   .game { grid-template: "island header" auto "island lenses" auto "island panel" minmax(0, 1fr) "controls panel" auto / minmax(0, 1fr) 21.5rem }
 }
 
@@ -88,6 +88,7 @@ dialog h2 { font: 600 1.5rem/1.2 var(--font-heading) }
   .masthead, .panel { border: none }
   .masthead { padding-block: 0.7rem 0; background: none }
   .panel { display: flex; flex-direction: column }
+  .panel .future { order: -2 }
   .panel .notes { order: -1 }
 }
 

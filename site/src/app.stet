@@ -1,6 +1,7 @@
 // The page, which only arranges its parts. play.stet has the state, and rules/ has the game.
 import ./controls { Controls }
 import ./ending { Ending }
+import ./future { LookAhead }
 import ./guide { FieldNotes, Plants }
 import ./help
 import ./islands
@@ -23,6 +24,7 @@ view Page() {
     if play.game.is_over() { <Ending/> } else { <Controls/> }
     <lens.Picker/>
     <aside class="panel">
+      <LookAhead/>
       <Timeline/>
       <Score/>
       <FieldNotes/>

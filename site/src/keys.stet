@@ -5,7 +5,7 @@ import ./lens
 import ./play
 import ./rules/hex { Hex }
 
-pub type Deed = harden | sleep | undo | nature | heights | ages | help
+pub type Deed = harden | sleep | undo | nature | heights | ages | future | help
 
 pub const commands: List<Command<Deed>> = [
   Command { id: :harden, label: "Let it harden", keys: "h" },
@@ -14,6 +14,7 @@ pub const commands: List<Command<Deed>> = [
   Command { id: :nature, label: "Show the island", keys: "1" },
   Command { id: :heights, label: "Show heights", keys: "2" },
   Command { id: :ages, label: "Show ages", keys: "3" },
+  Command { id: :future, label: "Show the future", keys: "4" },
   Command { id: :help, label: "How to play", keys: "?" },
 ]
 
@@ -31,6 +32,7 @@ pub fn press_anywhere(event: KeyEvent) {
     :nature => lens.toggle(:nature)
     :heights => lens.toggle(:heights)
     :ages => lens.toggle(:ages)
+    :future => lens.toggle(:future)
     :help => help.open()
   }
 }

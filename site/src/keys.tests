@@ -69,7 +69,7 @@ test "holding Ctrl+Z stops at the start of a turn" {
 
 test "each number key shows its own view" {
   tab = open_game()
-  for (key, view) in [("3", "Ages"), ("2", "Heights"), ("1", "Island")] {
+  for (key, view) in [("4", "Future"), ("3", "Ages"), ("2", "Heights"), ("1", "Island")] {
     tab.press(key)
     expect words(tab, ".lenses [aria-pressed=true]") == view
   }
@@ -102,7 +102,7 @@ test "wherever the focus is, two presses cost no more than two Undos" {
   all_but_two = game[..game.size - `,"sleep","sleep"]}`.size]
 
   // That's enough to go round every control.
-  for tabs in 1..=16 {
+  for tabs in 1..=17 {
     tab.reload()
     for _ in 0..tabs { tab.press("tab") }
     press_all(tab, "enter enter")

@@ -42,9 +42,11 @@ test "a parent's range goes dark as soon as lava is laid on it" {
   expect shade(tab, 2, 2).g < lit.g / 2
 }
 
-fn tiles_under_buttons(tab: BrowserTab) -> List<Hex> {
+fn tiles_under_buttons(tab: BrowserTab) -> List<Hex> { tiles_under(tab, css(".lenses .segmented")) }
+
+fn tiles_under(tab: BrowserTab, target: Str) -> List<Hex> {
   (tiles, view) = (saved_game(tab).tiles, camera_of(tab))
-  (canvas, box) = (tab.bounding_box(css("#island")), tab.bounding_box(css(".lenses .segmented")))
+  (canvas, box) = (tab.bounding_box(css("#island")), tab.bounding_box(target))
   var covered = List<Hex>()
   for down in 0..=8 {
     for right in 0..=50 {
@@ -66,15 +68,17 @@ test "in a window of 897 by 500, the view buttons cover no tile" {
   expect tiles_under_buttons(tab) == []
 }
 
-test "the view buttons cover no tile in a window of any shape" {
-  set_time_limit(3m)
+test "the view buttons and the slider cover no tile in a window of any shape" {
+  set_time_limit(4m)
   tab = open_game()
+  tab.click("Future")
 
   // These are on both sides of each width at which the layout changes.
-  for width in [360, 896, 897, 1000, 1100, 1152, 1153, 1280] {
-    for height in [400, 500, 580, 660, 740, 1000] {
+  for width in [360, 896, 897, 1000, 1100, 1152, 1153, 1279, 1280, 1400] {
+    for height in [400, 500, 580, 660, 740, 840, 1000] {
       tab.resize(width, height)
       expect (width, height, tiles_under_buttons(tab)) == (width, height, [])
+      expect (width, height, tiles_under(tab, "Look ahead")) == (width, height, [])
     }
   }
 }

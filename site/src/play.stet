@@ -4,6 +4,7 @@ import ./rules/flow { Obstacle }
 import ./rules/journal { Journal, Move }
 import ./rules/outlook
 import ./rules/score
+import ./rules/terrain { turn_count }
 import ./rules/tile { Tile }
 import ./rules/turn { after_turn }
 import ./sound
@@ -31,6 +32,11 @@ live turn_start = @game.without_flow()
 pub live asleep = outlook.of_sleeping(@turn_start)
 
 pub live ahead = if @game.can_harden() { outlook.of(@game) } else { @asleep }
+
+// The turn that the Future view shows. One that's over gives way to the current one.
+var looking_ahead = turn_count
+
+pub live future_turn = min(max(@looking_ahead, @game.history.size + 1), turn_count)
 
 // Once the game is over, the page can show the island after any number of turns.
 var looking_back: Int? = none
@@ -66,6 +72,20 @@ task keep_up {
   watch.stop()
 }
 
+// The journal as follow_turn last saw it.
+var followed = @saved.value
+
+// Once the future's turn has moved up, Undo leaves it there. Another tab's new game starts it again.
+task follow_turn {
+  restart on @saved.value
+
+  if @saved.value.is_begun_since(@followed) { @looking_ahead = turn_count }
+  @looking_ahead = @future_turn
+  @followed = @saved.value
+}
+
+pub fn look_ahead(turn: Int) { @looking_ahead = turn }
+
 pub fn point_at(index: Int?) { @pointed = index }
 
 pub fn look_back(turn: Int) {
@@ -84,6 +104,7 @@ pub action watch() {
 
 pub fn begin(number: Int) {
   @refusal = none
+  @looking_ahead = turn_count
 
   // A slot skips a value that it seems to have, so island 1 alone wouldn't replace a damaged save.
   if @is_save_unreadable { @saved.set(Journal { island: 0 }) }

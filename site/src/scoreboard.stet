@@ -1,7 +1,12 @@
 // How the game stands: the turns that are left, and what the island is worth.
 import icons { Icon }
+import ./future
 import ./play
 import ./rules/score { Prize }
+
+// The island that's scored. The future has no forecast, since the flow has hardened there.
+live scored = future.tiles else play.shown_tiles
+live forecast = if future.tiles is none { play.forecast } else { none }
 
 pub view Timeline() {
   live turns_done = play.shown_turn
@@ -35,12 +40,13 @@ pub view Timeline() {
 }
 
 pub view Score() {
-  live total = score.total(play.shown_tiles)
+  live total = score.total(@scored)
+  live next_rank = score.next_rank(score.total(play.shown_tiles))
 
   <section class="score">
     <header>
       <h2>"Score"</h2>
-      if play.forecast is some(tiles) {
+      if @forecast is some(tiles) {
         <small class="forecast">"{score.total(tiles)} once it hardens"</small>
       }
       <strong class="total">"{@total}"</strong>
@@ -49,7 +55,7 @@ pub view Score() {
       for prize in Prize.all { <Row prize={prize}/> }
     </ul>
     <p class="goal">
-      if not play.game.is_over() and score.next_rank(@total) is some(rank) {
+      if not play.game.is_over() and @next_rank is some(rank) {
         <small>"Finish on {rank.from} for “{rank.title}”"</small>
       }
       if play.best_score > 0 { <small class="best">"Best {play.best_score}"</small> }
@@ -58,8 +64,8 @@ pub view Score() {
 }
 
 view Row(prize: Prize) {
-  live count = score.count(play.shown_tiles, prize)
-  live change = play.forecast.map(tiles => score.count(tiles, prize) - @count) else 0
+  live count = score.count(@scored, prize)
+  live change = @forecast.map(tiles => score.count(tiles, prize) - @count) else 0
 
   <li class="prize-{prize.name}">
     match prize {

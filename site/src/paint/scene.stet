@@ -1,7 +1,7 @@
 // All that the picture shows.
 import ../rules/tile { Cover, Tile }
 
-pub type Lens = nature | heights | ages | reach(Cover)
+pub type Lens = nature | heights | ages | future | reach(Cover)
 
 // A chart shows a number on each tile, in place of what lives there.
 pub fn Lens.is_chart(self) -> Bool { self is :heights | :ages }

@@ -91,6 +91,11 @@ pub fn Journal.undo_in_turn(edit self) {
   if @moves.last() is some(:lay(_) | :lift(_)) { @undo() }
 }
 
+// Whether this is a new game, and not what a move or an Undo could have made of the earlier one.
+pub fn Journal.is_begun_since(self, earlier: Journal) -> Bool {
+  @island != earlier.island or (@moves.is_empty() and earlier.moves.size > 1)
+}
+
 // A move is written down just when it changes the game, and the journal then plays as the game with
 // that move made. Only the prover needs this.
 pub fn add_writes_down(before: Journal, move: Move) -> Bool {

@@ -1,0 +1,155 @@
+// The Future view. The figures are the owner's.
+import json
+import test_tabs { BrowserTab, css }
+import ./player { east, lava_left, lays, open_after, open_game, pick, sleeps, turn_11, words }
+import ./rules/journal { Journal, Move }
+import ./rules/samples { long_game }
+
+with test_tabs
+
+pub fn open_future(moves: [Move]) -> BrowserTab {
+  tab = open_after(moves)
+  tab.press("4")
+  tab
+}
+
+pub fn slide(tab: BrowserTab, turn: Int) { tab.type("Look ahead", "{turn}") }
+
+// The slider's turn and its range. The caption has to agree.
+fn slider(tab: BrowserTab) -> Text {
+  turn = tab.value("Look ahead")
+  expect words(tab, ".future h2") == "After turn {turn}, if you pour no more"
+  ends = ["min", "max"].map(end => tab.attribute("Look ahead", end) else "none")
+  "{turn} in {ends.join(" to ")}"
+}
+
+// The total, and the counts of land, old forest, butterflies and honeycreepers.
+fn score(tab: BrowserTab) -> Text {
+  counts = tab.texts(css(".tally")).map(line => line.cut_text(" × ").1 else "none")
+  "{words(tab, ".forecast, .total")} from {counts.join(", ")}"
+}
+
+fn chosen_view(tab: BrowserTab) -> Text { words(tab, ".lenses [aria-pressed=true]") }
+
+test "Future scores the island after the turn that's chosen, and saves nothing" {
+  set_time_limit(2m)
+  tab = open_game()
+  expect not tab.is_visible("Look ahead")
+  keys = tab.stored_keys(:local)
+  tab.press("4")
+  expect slider(tab) == "14 in 1 to 14" and score(tab) == "140 from 40, 12, 0, 0"
+  slide(tab, 3)
+  expect slider(tab) == "3 in 1 to 14" and words(tab, ".total") == "158"
+  expect words(tab, ".timeline h2, .heading") == "Heading for 140 | Turn 1 of 14"
+  expect tab.stored_keys(:local) == keys and tab.stored(:local, "journal") is none
+  expect tab.is_disabled("Undo") and words(tab, ".best") == ""
+}
+
+test "the slider outlasts moves and other views, and only ever moves up by itself" {
+  set_time_limit(2m)
+  tab = open_future([])
+  slide(tab, 3)
+  pick(tab, east)
+  expect score(tab) == "178 from 41, 12, 12, 2" and lava_left(tab) == "4 of 8"
+  tab.click("Let it harden")
+  tab.click("Sleep")
+  expect slider(tab) == "3 in 3 to 14"
+  tab.click("Sleep")
+  expect slider(tab) == "4 in 4 to 14" and words(tab, ".total") == "162"
+  tab.click("Island")
+  expect words(tab, ".total") == "178"
+  tab.click("Undo")
+  tab.click("Future")
+  expect slider(tab) == "4 in 3 to 14"
+  slide(tab, 3)
+  expect words(tab, ".total") == "178"
+}
+
+test "the slider moves up while it's out of sight, and for another tab's turns" {
+  set_time_limit(2m)
+  (tab, other) = (open_future([]), open_game())
+  slide(tab, 1)
+  tab.click("Ages")
+  other.click("Sleep")
+  other.click("Undo")
+  tab.click("Future")
+  expect slider(tab) == "2 in 1 to 14"
+}
+
+test "the slider starts at 14 after a reload, or a new island from any tab" {
+  set_time_limit(2m)
+  tab = open_future(sleeps(2))
+  slide(tab, 5)
+  tab.reload()
+  tab.press("4")
+  expect slider(tab) == "14 in 3 to 14"
+  for island in [1, 2] {
+    slide(tab, 5)
+    tab.store(:local, "journal", json.encode(Journal { island }))
+    expect slider(tab) == "14 in 1 to 14"
+  }
+
+  slide(tab, 5)
+  tab.click("New island")
+  tab.click("Restart island 2")
+  expect slider(tab) == "14 in 1 to 14"
+}
+
+test "the rank to aim for stays today's" {
+  set_time_limit(2m)
+
+  // After nine turns of this game the score is 289, and sleeping would take it below 250.
+  saved = json.decode<Journal>(long_game)
+  var journal = Journal { island: saved.island }
+  for move in saved.moves {
+    if journal.replay().history.size < 9 { journal.add([move]) }
+  }
+
+  tab = open_after([])
+  tab.store(:local, "journal", json.encode(journal))
+  expect words(tab, ".total, .goal small") == "289 | Finish on 310 for “Fern coast”"
+  tab.press("4")
+  expect words(tab, ".total, .goal small") == "195 | Finish on 310 for “Fern coast”"
+  for _ in 0..5 { tab.press("s") }
+  expect words(tab, ".ending h2") == "Lonely cinder: 195 points"
+}
+
+test "when the game ends, Future gives way to Island and can't be chosen" {
+  set_time_limit(2m)
+  tab = open_after(turn_11() + lays([(1, -1), (2, -1), (3, -1), (4, -1)]))
+  tab.click("Future")
+  for key in ["h", "s", "s"] { tab.press(key) }
+  expect slider(tab) == "14 in 14 to 14" and words(tab, ".best") == ""
+  tab.press("s")
+  expect words(tab, ".ending h2") == "Lonely cinder: 158 points" and chosen_view(tab) == "Island"
+  expect not tab.screen().contains("Heading for") and not tab.is_visible("Look ahead")
+  expect tab.is_disabled("Future")
+  for (key, view) in [("4", "Island"), ("2", "Heights"), ("4", "Heights"), ("1", "Island")] {
+    tab.press(key)
+    expect chosen_view(tab) == view
+  }
+
+  tab.click("Undo")
+  expect chosen_view(tab) == "Island" and tab.is_enabled("Future")
+}
+
+test "Future gives way for good when another tab ends the game" {
+  set_time_limit(2m)
+  (tab, other) = (open_future(sleeps(13)), open_game())
+  other.click("Sleep")
+  expect chosen_view(tab) == "Island"
+  other.click("Undo")
+  expect chosen_view(tab) == "Island"
+}
+
+test "the game's keys work while the slider has the focus" {
+  set_time_limit(2m)
+  tab = open_future(lays(east))
+  tab.focus("Look ahead")
+  for key in ["left", "h", "s", "ctrl+z"] { tab.press(key) }
+  expect slider(tab) == "13 in 2 to 14"
+  tab.press("2")
+  expect chosen_view(tab) == "Heights"
+  tab.press("s")
+  expect words(tab, ".timeline h2") == "Turn 3 of 14"
+}
