@@ -1,16 +1,15 @@
 // The Future view: which island it shows, and the slider that picks its turn.
 import ./lens
+import ./paint/scene { Future }
 import ./play
-import ./rules/tile { Tile }
 
 // These are none in any other view.
 pub live outlook = if lens.chosen == :future { play.ahead } else { none }
 
-pub live tiles: List<Tile>? = if @outlook is some(outlook) {
-  outlook.after(play.future_turn)
-} else {
-  none
-}
+pub live shown = @outlook.map(outlook => Future {
+  tiles: outlook.after(play.future_turn),
+  has_hardened: not outlook.covered.is_empty(),
+})
 
 pub view LookAhead() {
   if @outlook is some(outlook) {

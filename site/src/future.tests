@@ -1,9 +1,15 @@
 // The Future view. The figures are the owner's.
 import json
-import test_tabs { BrowserTab, css }
-import ./player { east, lava_left, lays, open_after, open_game, pick, sleeps, turn_11, words }
+import random
+import test_tabs { BrowserTab, TestColor, css, wait }
+import ./paint/camera { Point }
+import ./player {
+  Hand, camera_of, color_of, drag, east, is_fiery, lava_left, lays, open_after, open_game, pick,
+  ridge_moves, saved_game, sleeps, turn_11, words,
+}
 import ./rules/journal { Journal, Move }
 import ./rules/samples { long_game }
+import ./stage { has_bird }
 
 with test_tabs
 
@@ -152,4 +158,106 @@ test "the game's keys work while the slider has the focus" {
   expect chosen_view(tab) == "Heights"
   tab.press("s")
   expect words(tab, ".timeline h2") == "Turn 3 of 14"
+}
+
+fn land_colors(tab: BrowserTab) -> List<TestColor> {
+  wait(300ms)
+  view = camera_of(tab)
+  saved_game(tab).tiles.filter(tile => tile.is_land()).map(tile => {
+    pixel = view.to_pixels(camera.top(tile).moved(0.2, 0.0))
+    tab.color_at(css("#island"), pixel.x, pixel.y)
+  })
+}
+
+test "with no flow, Future paints what sleeping brings, and Island stays on today" {
+  set_time_limit(2m)
+  tab = open_after([])
+  today = land_colors(tab)
+  tab.press("4")
+  slide(tab, 3)
+  foretold = land_colors(tab)
+  tab.press("1")
+  expect land_colors(tab) == today and foretold != today
+  for _ in 0..3 { tab.press("s") }
+  expect land_colors(tab) == foretold
+}
+
+test "Future paints the wildlife of the turn shown" {
+  set_time_limit(2m)
+
+  // Of today's two honeycreepers, one leaves in turn 1, and the other in turn 2.
+  tab = open_future([])
+  slide(tab, 1)
+  expect has_bird(tab, -1, 0) and not has_bird(tab, -1, 1)
+  slide(tab, 2)
+  expect not has_bird(tab, -1, 0)
+}
+
+// Lichen and its ground are the only pale gray on the map.
+fn is_lichen(color: TestColor) -> Bool {
+  color.r > 130 and color.g > 130 and color.b > 110 and (color.r - color.b).abs() < 60
+}
+
+test "molten tiles show as lava until the flow can harden, and then as plants in a glowing rim" {
+  set_time_limit(2m)
+  tab = open_future(lays(east[..3]))
+  slide(tab, 3)
+  expect is_fiery(color_of(tab, 2, 0, right: 0.3))
+
+  // The sea has its ember, on the water.
+  expect color_of(tab, 4, 0).g == 122
+  pick(tab, [(4, 0)])
+  for q in [2, 4] {
+    expect is_lichen(color_of(tab, q, 0, right: 0.3)) and is_fiery(color_of(tab, q, 0, right: 0.42))
+  }
+
+  tab.click("Let it harden")
+  expect not is_fiery(color_of(tab, 4, 0, right: 0.42))
+}
+
+test "a turn's end isn't played out over the future" {
+  set_time_limit(2m)
+  tab = open_future(lays(east))
+  tab.set_reduced_motion(false)
+  slide(tab, 3)
+  wait(300ms)
+  tab.click("Let it harden")
+  expect is_lichen(color_of(tab, 4, 0, right: 0.44))
+}
+
+test "presses, drags and keys do in Future just what they do in Island" {
+  set_time_limit(4m)
+  (tab, hand) = (open_after([]), each(Hand.mouse, Hand.finger))
+  tab.resize(360, 640)  // It paints faster.
+  start = json.encode(Journal { island: 1, moves: ridge_moves() })
+  view = camera_of(tab)
+  logs = ["Island", "Future"].map(name => {
+    tab.store(:local, "journal", start)
+    tab.reload()
+    tab.click(name)
+    var rng = random.new(Int(hand)), log = List<Text>()
+    for round in 0..12 {
+      game = saved_game(tab)
+      near = game.flow + game.openings()
+      from = camera.top(game.tiles[near[rng.below(near.size)]])
+      to = from.moved(6.0 * rng.float() - 3.0, 4.0 * rng.float() - 2.0)
+      path: List<Point> = if round % 3 == 0 {
+        [from]
+      } else {
+        [from, Point(to.x.clamp(-7.0, 7.0), to.y)]
+      }
+
+      drag(tab, hand, path.map(point => view.to_pixels(point)))
+      if round % 4 == 3 {
+        for key in ["right", "enter", "h"] { tab.press_in(css("#island"), key) }
+      }
+
+      log.push("{tab.stored(:local, "journal") else ""} {words(tab, ".controls")}")
+    }
+
+    expect chosen_view(tab) == name and saved_game(tab).history.size > 3
+    log
+  })
+
+  expect logs[0] == logs[1]
 }

@@ -75,7 +75,8 @@ task keep_up {
 // The journal as follow_turn last saw it.
 var followed = @saved.value
 
-// Once the future's turn has moved up, Undo leaves it there. Another tab's new game starts it again.
+// Once the future's turn has moved up, Undo leaves it there. Another tab's new game starts it
+// again.
 task follow_turn {
   restart on @saved.value
 

@@ -5,8 +5,8 @@ import ./play
 import ./rules/score { Prize }
 
 // The island that's scored. The future has no forecast, since the flow has hardened there.
-live scored = future.tiles else play.shown_tiles
-live forecast = if future.tiles is none { play.forecast } else { none }
+live scored = future.shown?.tiles else play.shown_tiles
+live forecast = if future.shown is none { play.forecast } else { none }
 
 pub view Timeline() {
   live turns_done = play.shown_turn

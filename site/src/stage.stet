@@ -1,5 +1,6 @@
 // The canvas, and what the pointer does on it.
 import browser
+import ./future
 import ./keys
 import ./lens
 import ./paint/aim
@@ -33,6 +34,10 @@ live scene = Scene {
   openings: @openings,
   pointed: play.pointed,
 }
+
+// The pointer goes by the scene alone. So it does the same in the Future view, and a drag doesn't
+// work out the future for each tile that it lays.
+live picture = Scene { ..@scene, future: future.shown }
 
 fn point_of(event: PointerEvent) -> Point {
   Camera { width: event.width, height: event.height }.to_picture(Point { x: event.x, y: event.y })
@@ -120,7 +125,7 @@ fn animate(canvas: HTMLCanvasElement) {
   loop {
     now = await Window.next_frame()
     is_still = Window.matches_media("(prefers-reduced-motion: reduce)")
-    artist.paint(@scene, if is_still { none } else { now / 1000.0 })
+    artist.paint(@picture, if is_still { none } else { now / 1000.0 })
   }
 }
 

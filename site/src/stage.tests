@@ -248,7 +248,7 @@ test "a honeycreeper is painted over its tile for as long as it lives there" {
 }
 
 // Searches the air over a tile for the red of a bird's body.
-fn has_bird(tab: BrowserTab, q: Int, r: Int) -> Bool {
+pub fn has_bird(tab: BrowserTab, q: Int, r: Int) -> Bool {
   wait(300ms)
   middle = pixel_of(tab, q, r)
   for down in -24..=6 by 2 {

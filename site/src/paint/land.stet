@@ -24,21 +24,20 @@ table ground_tone(cover: Cover) -> (Int, Int, F64) {
 
 pub fn paint(pen: Pen, scene: Scene, passage: Passage?) {
   survivors = turn.survivors(scene.tiles, scene.flow)
-  for index, tile in scene.tiles {
-    if tile.is_land() or scene.flow.has(index) { paint_column(pen, scene, index, passage) }
+  for index, tile in scene.planted() {
+    if tile.is_land() or scene.flow.has(index) { paint_column(pen, scene, index, tile, passage) }
     if scene.lens is :reach(plant) { lenses.paint_reach(pen, survivors, plant, tile) }
   }
 }
 
-fn paint_column(pen: Pen, scene: Scene, index: Int, passage: Passage?) {
-  tile = scene.tiles[index]
+fn paint_column(pen: Pen, scene: Scene, index: Int, tile: Tile, passage: Passage?) {
   paint_far_edges(pen, scene.tiles, tile)
   paint_cliffs(pen, tile)
   if tile.is_vent() {
     paint_ground(pen, tile)
     paint_cone(pen, tile)
   } else if scene.flow.has(index) {
-    lava.paint_pool(pen, tile)
+    if scene.shows_lava() { lava.paint_pool(pen, tile) } else { paint_cover(pen, tile, 1.0) }
   } else if scene.lens.is_chart() {
     lenses.paint_tint(pen, scene.lens, tile)
   } else if passage is some(moment) {

@@ -43,6 +43,20 @@ pub fn paint_stream(pen: Pen, scene: Scene, seconds: F64) {
   pen.set_line_dash(List<F64>())
 }
 
+// In the future, only a glowing rim is left of the lava on each tile. It's painted over the plants,
+// which would hide most of it.
+pub fn paint_rims(pen: Pen, scene: Scene, seconds: F64) {
+  pen.begin_path()
+  for index in scene.flow {
+    tile = scene.tiles[index]
+    if not tile.is_vent() { brush.trace_hexagon(pen, top(tile), 0.87) }
+  }
+
+  brush.stroke(pen, 0.17, "rgb(255 100 20 / {0.3 + 0.08 * (seconds * 3.0).sin()})")
+  brush.stroke(pen, 0.08, "#f2541b")
+  brush.stroke(pen, 0.03, "#ffd45e")
+}
+
 fn paint_glow(pen: Pen, middle: Point, strength: F64) {
   glow = pen.create_radial_gradient(middle.x, middle.y, 0.2, middle.x, middle.y, 1.0)
   glow.add_color_stop(0, "rgb(255 130 30 / {strength * 1.6})")
@@ -60,6 +74,7 @@ pub fn paint_fumes(pen: Pen, scene: Scene, seconds: F64) {
       paint_plume(pen, camera.crater(tile), 1.7, "214 204 204", time * 0.14)
     }
 
+    if not scene.shows_lava() { continue }
     if tile.is_sea() { paint_plume(pen, top(tile), 1.0, "255 255 255", time * 0.3) }
     if tile.cover == :old_forest { paint_fire(pen, tile, time) }
   }

@@ -40,7 +40,12 @@ pub fn Painter.paint(edit self, scene: Scene, time: F64?) {
   wipe(@pen, width, height)
   sea.paint(@pen, scene.tiles, seconds)
   @copy_land()
-  lava.paint_stream(@pen, scene, seconds)
+  if scene.shows_lava() {
+    lava.paint_stream(@pen, scene, seconds)
+  } else {
+    lava.paint_rims(@pen, scene, seconds)
+  }
+
   lava.paint_fumes(@pen, scene, seconds)
   if scene.lens.is_chart() {
     lenses.paint_numbers(@pen, scene)
@@ -54,13 +59,16 @@ pub fn Painter.paint(edit self, scene: Scene, time: F64?) {
 
 fn Painter.follow(edit self, scene: Scene, time: F64?) {
   @passage = @next_passage(scene, time)
-  if scene.tiles != @scene.tiles { @creatures = wildlife.census(scene.tiles) }
+  planted = scene.planted()
+  if planted != @scene.planted() { @creatures = wildlife.census(planted) }
   @scene = scene
 }
 
-// Only a step of one turn forward is played out. Any other change, such as Undo, shows at once.
+// Only a step of one turn forward is played out. Any other change, such as Undo, shows at once, and
+// so does all of the future.
 fn Painter.next_passage(self, scene: Scene, time: F64?) -> Passage? {
   seconds = try time
+  if scene.future is not none { return none }
   if scene.tiles == @scene.tiles { return (try @passage).at(seconds) }
   if @scene.tiles.is_empty() or scene.turns_done != @scene.turns_done + 1 { return none }
   Passage(@scene.tiles, scene.tiles, seconds)
