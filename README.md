@@ -74,7 +74,7 @@ from any tab. Looking ahead is no move, and nothing about it is saved.
   tiles show as lava until the flow can harden, and then show what will grow on them, in a glowing
   rim.
 - A tile is **set back** if the flow spares it, but at the turn shown it's at an earlier stage than
-  if you slept now. Each has a dashed violet outline, and a line counts them.
+  if you slept now. Each has a violet outline and arrow, and a line counts them.
 - The field notes give a tile's name and age at the turn shown, and no height or wildlife. Then comes
   its **timetable**: each plant that it lacks today, or will lose to the flow, with the turn at whose
   end it arrives. The first that never arrives ends the list, with "the rock is too young" if that's

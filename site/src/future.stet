@@ -6,10 +6,15 @@ import ./play
 // These are none in any other view.
 pub live outlook = if lens.chosen == :future { play.ahead } else { none }
 
-pub live shown = @outlook.map(outlook => Future {
-  tiles: outlook.after(play.future_turn),
-  has_hardened: not outlook.covered.is_empty(),
-})
+pub live shown: Future? = if @outlook is some(outlook) and play.asleep is some(asleep) {
+  Future {
+    tiles: outlook.after(play.future_turn),
+    has_hardened: not outlook.covered.is_empty(),
+    set_back: outlook.set_back(asleep, play.future_turn),
+  }
+} else {
+  none
+}
 
 pub view LookAhead() {
   if @outlook is some(outlook) {
@@ -25,6 +30,11 @@ pub view LookAhead() {
           on.input={play.look_ahead(value)}
         />
       </label>
+      if @shown is some(shown) and not shown.set_back.is_empty() {
+        <p>
+          "This flow sets back {shown.set_back.size.with_noun("tile", "tiles")} that it spares."
+        </p>
+      }
     </section>
   }
 }

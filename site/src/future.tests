@@ -5,7 +5,7 @@ import test_tabs { BrowserTab, TestColor, css, wait }
 import ./paint/camera { Point }
 import ./player {
   Hand, camera_of, color_of, drag, east, is_fiery, lava_left, lays, open_after, open_game, pick,
-  ridge_moves, saved_game, sleeps, turn_11, words,
+  ridge_moves, saved_game, sleeps, through_forest, turn_11, words,
 }
 import ./rules/journal { Journal, Move }
 import ./rules/samples { long_game }
@@ -57,6 +57,7 @@ test "the slider outlasts moves and other views, and only ever moves up by itsel
   slide(tab, 3)
   pick(tab, east)
   expect score(tab) == "178 from 41, 12, 12, 2" and lava_left(tab) == "4 of 8"
+  expect tab.count(css(".future p")) == 0
   tab.click("Let it harden")
   tab.click("Sleep")
   expect slider(tab) == "3 in 3 to 14"
@@ -260,4 +261,37 @@ test "presses, drags and keys do in Future just what they do in Island" {
   })
 
   expect logs[0] == logs[1]
+}
+
+// The land that has a violet outline.
+fn marked(tab: BrowserTab) -> List<(Int, Int)> {
+  wait(300ms)
+  view = camera_of(tab)
+  outlined = saved_game(tab).tiles.filter(tile => {
+    pixel = view.to_pixels(camera.top(tile).moved(0.42, 0.0))
+    tile.is_land()
+      and tab.color_at(css("#island"), pixel.x, pixel.y)
+        == TestColor { r: 217, g: 179, b: 255, a: 255 }
+  })
+
+  outlined.map(tile => (tile.place.q, tile.place.r))
+}
+
+test "the tiles that a flow sets back are marked and counted, at the turn shown" {
+  set_time_limit(3m)
+  tab = open_future(lays(through_forest))
+  island = tab.bounding_box(css("#island"))
+  expect marked(tab) == [] and tab.count(css(".future p")) == 0
+  slide(tab, 7)
+  expect words(tab, ".future p") == "This flow sets back 2 tiles that it spares."
+  expect marked(tab) == [(-1, 3), (0, 3)] and tab.bounding_box(css("#island")) == island
+  slide(tab, 6)
+  expect marked(tab) == [] and tab.count(css(".future p")) == 0
+  slide(tab, 3)
+  expect words(tab, ".future p") == "This flow sets back 1 tile that it spares."
+  expect marked(tab) == [(3, -1)]
+
+  // Short of the sea, the flow sets nothing back.
+  tab.click("Undo")
+  expect marked(tab) == [] and tab.count(css(".future p")) == 0
 }

@@ -11,6 +11,10 @@ const ember_pulse = 0.008
 const ember_rim = 0.05
 
 pub fn paint(pen: Pen, scene: Scene, seconds: F64) {
+  if scene.future is some(future) {
+    for index in future.set_back { paint_set_back(pen, scene.tiles[index]) }
+  }
+
   for index in scene.openings { paint_embers(pen, embers(scene, index), seconds) }
   if scene.pointed is some(index) { paint_outline(pen, scene.tiles[index]) }
 }
@@ -47,4 +51,16 @@ fn paint_outline(pen: Pen, tile: Tile) {
   brush.trace_hexagon(pen, top(tile), 0.97)
   brush.stroke(pen, 0.075, "#08141c88")
   brush.stroke(pen, 0.04, "#ffffff")
+}
+
+// A violet outline, with an arrow that points down, so that it can be told from a rim without color.
+fn paint_set_back(pen: Pen, tile: Tile) {
+  tip = top(tile).moved(0.0, -0.14)
+  pen.begin_path()
+  brush.trace_hexagon(pen, top(tile), 0.84)
+  pen.move_to(tip.x - 0.13, tip.y - 0.12)
+  pen.line_to(tip.x, tip.y)
+  pen.line_to(tip.x + 0.13, tip.y - 0.12)
+  brush.stroke(pen, 0.11, "#2c1250")
+  brush.stroke(pen, 0.06, "#d9b3ff")
 }

@@ -7,7 +7,7 @@ pub type Lens = nature | heights | ages | future | reach(Cover)
 pub fn Lens.is_chart(self) -> Bool { self is :heights | :ages }
 
 // The island after a later turn. The flow has hardened there, unless it's still short of the sea.
-pub data Future { tiles: List<Tile>, has_hardened: Bool }
+pub data Future { tiles: List<Tile>, has_hardened: Bool, set_back: List<Int> }
 
 pub data Scene {
   lens: Lens = :nature,

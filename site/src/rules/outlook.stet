@@ -37,3 +37,13 @@ pub fn Outlook.last_turn(self) -> Int { @first_turn + @islands.size - 1 }
 pub fn Outlook.after(self, turn: Int) -> [Tile] { @islands[turn - @first_turn] }
 
 pub fn Outlook.final_score(self) -> Int { score.total(@after(@last_turn())) }
+
+// The tiles that the flow spares, but that are at an earlier stage after this turn than without it.
+pub fn Outlook.set_back(self, asleep: Outlook, turn: Int) -> List<Int> {
+  (poured, slept) = (@after(turn), asleep.after(turn))
+  List
+    .filled_by(poured.size, index => index)
+    .filter(
+      index => not @covered.has(index) and poured[index].cover.stage < slept[index].cover.stage
+    )
+}

@@ -39,3 +39,20 @@ test "a flow counts only once it can harden, and a finished game has no outlook"
   ended = played_out(game, true)
   expect of(ended) is none and of_sleeping(ended) is none
 }
+
+test "the tiles set back are the spared ones that really fall behind" (island: u16, luck: u16) {
+  var rng = random.new(luck)
+  game = random_game(island, edit rng)
+  (some(ahead), some(asleep)) = (of(game), of_sleeping(game)) else panic("the game is over")
+  (poured, slept) = (played_out(game, true), played_out(game, false))
+  for turn in game.history.size + 1..=14 {
+    (with_flow, without) = (poured.tiles_after(turn), slept.tiles_after(turn))
+    var behind = List<Int>()
+    for index, tile in with_flow {
+      is_spared = tile.age == without[index].age
+      if is_spared and tile.cover != without[index].cover { behind.push(index) }
+    }
+
+    expect ahead.set_back(asleep, turn) == behind
+  }
+}
