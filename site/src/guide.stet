@@ -1,5 +1,6 @@
 // The field guide: what each plant needs, and notes on the tile that's pointed at.
 import browser
+import ./future
 import ./lens
 import ./notes
 import ./paint/land
@@ -47,12 +48,21 @@ fn paint_specimen(canvas: HTMLCanvasElement, plant: Cover) {
 pub view FieldNotes() {
   <section class="notes" aria-live="polite">
     if play.pointed is some(index) {
-      note = notes.describe(play.shown_tiles, play.game.flow, index, play.turns_left)
+      note = if future.outlook is some(ahead) {
+        notes.foretell(play.game.tiles, ahead, index, play.future_turn)
+      } else {
+        notes.describe(play.shown_tiles, play.game.flow, index, play.turns_left)
+      }
+
       <header><h2>{note.title}</h2><small>{note.facts}</small></header>
       <p>{note.outlook}</p>
     } else {
       <header><h2>"Field notes"</h2></header>
-      <p>"Point at any tile to see its height, its age and what it's waiting for."</p>
+      if future.outlook is none {
+        <p>"Point at any tile to see its height, its age and what it's waiting for."</p>
+      } else {
+        <p>"Point at any tile to see its age then, and when each plant arrives."</p>
+      }
     }
   </section>
 }

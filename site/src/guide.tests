@@ -1,5 +1,8 @@
 import test_tabs { BrowserTab }
-import ./player { east, open_after, open_game, pick, point, pour, sleeps, words }
+import ./future { open_future, slide }
+import ./player {
+  east, lays, open_after, open_game, pick, point, pour, sleeps, through_forest, words,
+}
 
 with test_tabs
 
@@ -52,4 +55,52 @@ test "the notes count on no more turns than are left, also when looking back" {
     tab.type("Look back", "{turn}")
     expect notes_on(tab, 4, 0) == note
   }
+}
+
+test "in Future, the notes give a tile as it will be, and a timetable that the slider leaves alone" {
+  set_time_limit(2m)
+  tab = open_future([])
+  timetable = "Lichen in turn 1. Ferns in turn 3. Shrubs in turn 6. Trees in turn 9."
+  expect notes_on(tab, 2, 0) == "Trees | 14 turns old | {timetable}"
+  expect notes_on(tab, 3, -1) == "Trees | 17 turns old | Shrubs in turn 3. Trees in turn 8."
+  slide(tab, 3)
+  expect notes_on(tab, 2, 0) == "Ferns | 3 turns old | {timetable}"
+
+  // Until the flow can harden, the outlook is that of sleeping.
+  pick(tab, east[..3])
+  expect notes_on(tab, 2, 0) == "Ferns | 3 turns old | {timetable}"
+  pick(tab, [(4, 0)])
+  expect notes_on(tab, 4, 0)
+    == "Lichen | 2 turns old | Lichen in turn 2. Ferns in turn 4. Shrubs in turn 7. Trees in turn 11."
+}
+
+test "buried forest gets a timetable, and sea, the vent and spared forest keep their sentence" {
+  set_time_limit(2m)
+  tab = open_future(lays(through_forest))
+  expect notes_on(tab, 1, 1)
+    == "Trees | 13 turns old | Lichen in turn 2. Ferns in turn 4. Shrubs in turn 7. Trees in turn 10."
+  expect notes_on(tab, -2, 1)
+    == "Old forest | 114 turns old | It seeds every plant, and can never be replaced."
+  expect notes_on(tab, 5, 0) == "Open water | Depth 2 | It takes 2 lava to make land here."
+  expect notes_on(tab, 0, 0) == "The vent | Height 7 | Every flow starts here."
+}
+
+test "a timetable ends with the first plant that never arrives" {
+  set_time_limit(2m)
+  tab = open_future(sleeps(3) + lays(east + [(5, 0), (6, 0)]))
+  expect notes_on(tab, 4, 0).ends_with(" Trees in turn 14.")
+  expect notes_on(tab, 6, 0)
+    == "Shrubs | 10 turns old"
+      + " | Lichen in turn 5. Ferns in turn 8. Shrubs in turn 11. No trees: no seed in time."
+}
+
+test "the heading and a timetable follow another tab's flow" {
+  set_time_limit(2m)
+  (first, second) = (open_future(sleeps(9)), open_game())
+  expect notes_on(first, 2, 0)
+    == "Trees | 14 turns old | They're fully grown, and seed every plant."
+  pick(second, east)
+  expect words(first, ".heading") == "Heading for 142 (+2)"
+  expect notes_on(first, 2, 0)
+    == "Ferns | 4 turns old | Lichen in turn 11. Ferns in turn 13. No shrubs: the rock is too young."
 }

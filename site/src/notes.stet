@@ -1,7 +1,8 @@
 // What the field notes say about a tile.
 import ./rules/growth
+import ./rules/outlook { Outlook }
 import ./rules/score
-import ./rules/tile { Cover, Tile }
+import ./rules/tile { Cover, Tile, plants }
 import ./rules/turn
 
 pub data Note { title: Text, facts: Text, outlook: Text }
@@ -37,15 +38,52 @@ pub fn describe(tiles: [Tile], flow: [Int], index: Int, turns_left: Int) -> Note
 
   Note {
     title: tile.cover.label,
-    facts: "{height} · {tile.age.with_noun("turn", "turns")} old",
+    facts: "{height} · {age_of(tile)}",
     outlook: prospects(turn.survivors(tiles, flow), tile, turns_left) + residents(tiles, tile),
   }
 }
 
+fn age_of(tile: Tile) -> Text { "{tile.age.with_noun("turn", "turns")} old" }
+
+// The notes in the Future view, which shows the island after `shown_turn`.
+pub fn foretell(today: [Tile], ahead: Outlook, index: Int, shown_turn: Int) -> Note {
+  tile = ahead.after(shown_turn)[index]
+  if tile.is_vent() or tile.is_sea() { return describe(today, [], index, 0) }
+  kept = if ahead.covered.has(index) { Cover.bare } else { today[index].cover }
+  missing = plants.filter(plant => plant.stage > kept.stage)
+  Note {
+    title: tile.cover.label,
+    facts: age_of(tile),
+    outlook: if missing.is_empty() { about_forest(kept) } else { timetable(ahead, index, missing) },
+  }
+}
+
+// When each of these plants arrives, up to the first that never does.
+fn timetable(ahead: Outlook, index: Int, missing: [Cover]) -> Text {
+  var lines = List<Text>()
+  for plant in missing {
+    if ahead.arrival(index, plant) is some(arrival) {
+      lines.push("{plant.label} in turn {arrival}.")
+      continue
+    }
+
+    is_too_young = ahead.after(ahead.last_turn())[index].age < plant.min_age
+    reason = if is_too_young { "the rock is too young" } else { "no seed in time" }
+    lines.push("No {plant.name}: {reason}.")
+    break
+  }
+
+  lines.join(" ")
+}
+
+table about_forest(cover: Cover) -> Str {
+  :old_forest => "It seeds every plant, and can never be replaced."
+  else        => "They're fully grown, and seed every plant."
+}
+
 // What comes next on this tile, or what's holding it back.
 fn prospects(survivors: [Tile], tile: Tile, turns_left: Int) -> Text {
-  if tile.cover == :old_forest { return "It seeds every plant, and can never be replaced." }
-  plant = growth.next_plant(tile) else return "They're fully grown, and seed every plant."
+  plant = growth.next_plant(tile) else return about_forest(tile.cover)
   source = growth.nearest_source(survivors, plant, tile.place)
     else return "Nothing is left on the island to seed {plant.name}."
 

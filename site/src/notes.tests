@@ -1,4 +1,6 @@
+import random
 import ./rules/game { Game }
+import ./rules/outlook { played_out, random_game }
 import ./rules/samples { row }
 
 type Age = Int where 0 <= it <= 10
@@ -45,4 +47,42 @@ test "the notes say when a parent is too far away, or about to be buried" {
   expect describe(tiles, [0], 6, 1).outlook
     == "Lichen can't get here yet. The nearest parent is 5 tiles away."
   expect describe(tiles, [0, 1], 2, 1).outlook == "Nothing is left on the island to seed lichen."
+}
+
+// A slow model of a timetable: a diary of what really happens on a tile, from turn to turn.
+fn diary(islands: [List<Tile>], first_turn: Int, index: Int) -> Text {
+  var text = ""
+  for i in 1..islands.size {
+    (before, after) = (islands[i - 1][index], islands[i][index])
+    if after.cover.stage > before.cover.stage {
+      text.add("{after.cover.label} in turn {first_turn + i - 1}. ")
+    }
+  }
+
+  last = islands[islands.size - 1][index]
+  needs = [("lichen", 1), ("ferns", 3), ("shrubs", 6), ("trees", 9)]
+  (plant, age) = needs.get(last.cover.stage) else return text.trim()
+  text
+    + "No {plant}: "
+    + (if last.age < age { "the rock is too young." } else { "no seed in time." })
+}
+
+test "every timetable comes true, whichever turn is shown" (island: u16, luck: u16) {
+  var rng = random.new(luck)
+  game = random_game(island, edit rng)
+  ahead = outlook.of(game) else panic("the game is over")
+  (done, ended) = (game.history.size, played_out(game, true))
+  islands = List.filled_by(15 - done, i => ended.tiles_after(done + i))
+  shown = done + 1 + rng.below(14 - done)
+  for index, tile in ended.tiles_after(shown) {
+    (note, usual) = (foretell(game.tiles, ahead, index, shown), describe(game.tiles, [], index, 1))
+    if tile.elevation <= 0 or tile.is_vent() {
+      expect note == usual
+      continue
+    }
+
+    expect note.title == tile.cover.label and note.facts.starts_with("{tile.age} turn")
+    story = diary(islands, done + 1, index)
+    expect note.outlook == if story.is_empty() { "{usual.outlook.cut('.').0}." } else { story }
+  }
 }

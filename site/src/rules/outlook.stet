@@ -1,7 +1,7 @@
 // How the game would go if this turn ended now, and the volcano then slept to the end.
 import ./game { Game }
 import ./score
-import ./tile { Tile }
+import ./tile { Cover, Tile }
 import ./turn { after_turn }
 
 pub type Outlook {
@@ -37,6 +37,11 @@ pub fn Outlook.last_turn(self) -> Int { @first_turn + @islands.size - 1 }
 pub fn Outlook.after(self, turn: Int) -> [Tile] { @islands[turn - @first_turn] }
 
 pub fn Outlook.final_score(self) -> Int { score.total(@after(@last_turn())) }
+
+// The first turn at whose end this tile has the plant, if it ever does.
+pub fn Outlook.arrival(self, index: Int, plant: Cover) -> Int? {
+  @first_turn + try @islands.find_where(tiles => tiles[index].cover.stage >= plant.stage)
+}
 
 // The tiles that the flow spares, but that are at an earlier stage after this turn than without it.
 pub fn Outlook.set_back(self, asleep: Outlook, turn: Int) -> List<Int> {
