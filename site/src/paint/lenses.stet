@@ -7,6 +7,9 @@ import ./camera { top }
 import ./lettering { Lettering }
 import ./scene { Lens, Scene }
 
+// A tile that's this many steps higher hides the middle of one behind it.
+const ridge_height = 4
+
 // The number that a chart gives this tile.
 fn reading(lens: Lens, tile: Tile) -> Int {
   if lens == :heights { tile.height() } else { tile.age }
@@ -34,8 +37,17 @@ pub fn paint_tint(pen: Pen, lens: Lens, tile: Tile) {
 pub fn paint_numbers(pen: Pen, scene: Scene) {
   for tile in scene.tiles {
     if tile.is_sea() { continue }
-    Lettering.write(pen, "{reading(scene.lens, tile)}", top(tile))
+    Lettering.write(pen, "{reading(scene.lens, tile)}", top(tile), is_behind_ridge(scene.tiles, tile))
   }
+}
+
+// Such a tile's number is drawn on the ridge, and mustn't look like the ridge's own.
+fn is_behind_ridge(tiles: [Tile], tile: Tile) -> Bool {
+  tiles.any(
+    front => front.place.r == tile.place.r + 1
+      and front.place.touches(tile.place)
+      and front.height() - tile.height() >= ridge_height
+  )
 }
 
 // Outlines a tile that one of these parents could seed, and darkens any other.

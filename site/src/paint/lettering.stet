@@ -4,15 +4,20 @@ import ./brush { Pen }
 import ./camera { Point }
 
 pub port Lettering {
-  write(pen: Pen, text: Str, middle: Point)
+  // Faint writing is smaller and dimmer.
+  write(pen: Pen, text: Str, middle: Point, is_faint: Bool)
 }
 
 pub data CanvasLettering {}
 
 pub CanvasLettering is Lettering {
-  fn write(self, pen: Pen, text: Str, middle: Point) {
+  fn write(self, pen: Pen, text: Str, middle: Point, is_faint: Bool) {
     pen.save()
     pen.translate(middle.x, middle.y)
+    if is_faint {
+      pen.scale(0.7, 0.7)
+      pen.global_alpha = 0.6
+    }
 
     // A browser won't use a font that's less than a pixel high, as this is in the picture's units.
     pen.scale(0.01, 0.01)
