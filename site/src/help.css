@@ -9,3 +9,5 @@ section:nth-child(n + 3) h3 { color: var(--leaf) }
   gap: 1rem 1.75rem;
   font-size: 0.92rem;
 }
+
+.ahead { grid-column: 1 / -1 }

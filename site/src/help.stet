@@ -54,5 +54,13 @@ view Lessons() {
       "Butterflies come to a living tile that has three stages on and around it, and honeycreepers "
       "to one that has all four. They leave as it evens out, and only the final island counts."
     </section>
+    <section class="ahead">
+      <h3>"See where it's heading"</h3>
+      "The outlook is how the game would go if your flow hardened now, and you then slept to the end. "
+      "Until the flow reaches the sea, it's that of sleeping now. “Heading for” is its final score, "
+      "with what the flow gains or loses against sleeping. “Future” shows it after any turn, and you "
+      "can go on playing there. A glowing rim marks your flow, and violet marks a spared tile that "
+      "it sets back. Point at a tile to see when each plant arrives."
+    </section>
   </div>
 }
