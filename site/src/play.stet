@@ -85,7 +85,11 @@ task follow_turn {
   @followed = @saved.value
 }
 
-pub fn look_ahead(turn: Int) { @looking_ahead = turn }
+pub fn look_ahead(turn: Int) {
+  claim never uses Storage
+
+  @looking_ahead = turn
+}
 
 pub fn point_at(index: Int?) { @pointed = index }
 

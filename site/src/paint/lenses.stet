@@ -37,7 +37,12 @@ pub fn paint_tint(pen: Pen, lens: Lens, tile: Tile) {
 pub fn paint_numbers(pen: Pen, scene: Scene) {
   for tile in scene.tiles {
     if tile.is_sea() { continue }
-    Lettering.write(pen, "{reading(scene.lens, tile)}", top(tile), is_behind_ridge(scene.tiles, tile))
+    Lettering.write(
+      pen,
+      "{reading(scene.lens, tile)}",
+      top(tile),
+      is_behind_ridge(scene.tiles, tile),
+    )
   }
 }
 

@@ -53,7 +53,8 @@ fn paint_outline(pen: Pen, tile: Tile) {
   brush.stroke(pen, 0.04, "#ffffff")
 }
 
-// A violet outline, with an arrow that points down, so that it can be told from a rim without color.
+// A violet outline, with an arrow that points down, so that it can be told from a rim without
+// color.
 fn paint_set_back(pen: Pen, tile: Tile) {
   tip = top(tile).moved(0.0, -0.14)
   pen.begin_path()
