@@ -121,6 +121,9 @@ These are **proved**, for any island and any moves, in site/src/rules/.
 | A move gets into the journal just when the rules allow it, which is just when it changes the game. Each kind of move does its own job. The journal then plays as the game with that move made, and one Undo gives both exactly as they were before it. | `make`, `add_writes_down`, `undo_takes_back` |
 | The Undo of a held key takes back a last move that laid or lifted a tile, and never one that ended a turn. | `Journal.undo_in_turn` |
 | An island's score is as described above, both for each prize and in total. | `score.count`, `score.total` |
+| The outlook comes true. Harden the flow, or sleep if it can't harden, and then only sleep: the island after every turn, and the final score, are just as it gave them. So are those of sleeping now, which a flow is compared with. | `comes_true` |
+| A plant's arrival is the first turn of the outlook at whose end the tile has it, and there's none only if it never does. | `Outlook.arrival` |
+| The tiles set back are just the spared ones that are at an earlier stage than in the outlook that they're compared with, each counted once. | `Outlook.set_back` |
 
 **Where the proofs stop:**
 
@@ -142,14 +145,19 @@ These are **only tested**:
 - That a drag's way is found whenever there is one, and has the fewest tiles. That, and whole drags
   on the page by mouse and by finger, are compared with a slow model.
 - That a drag goes only by the tile that shows, and that a dialog ends it.
-- The score's forecast, the ranks, the best score and the field notes.
+- The score's forecast, the ranks, the best score and the field notes. That includes which plants a
+  timetable lists, and the reason that ends it, which are compared with games that are played out.
+- That the page shows the right outlook, at the slider's turn, and how the slider moves.
+- That looking ahead changes no game, save or best score. The compiler also checks that
+  `play.look_ahead` never reaches storage.
+- That presses, drags and keys do the same in Future as in Island.
 - That a press on the volcano never changes the flow, that the pointer never reaches through a tile,
   and that all of an ember picks its tile.
 - Saving, also from two tabs, the notice of a damaged save, the buttons, the rest of the pointer, the
   keys and what the page shows. The picture is checked at a few pixels.
-- That the charts give each tile of land its true height and age. The tests read the text that's sent
-  to be painted, and measure two of the numbers on the canvas.
-- That the view buttons cover no tile of a new island, in 48 sizes of window.
+- That the charts give each tile of land its true height and age, faintly behind a ridge. The tests
+  read the text that's sent to be painted, and measure four of the numbers on the canvas.
+- That the view buttons and "Look ahead" cover no tile of a new island, in 70 sizes of window.
 - That a pinch changes nothing, and that Enter twice on any control doesn't lose the game.
 - That lava sounds deeper as it runs down, and that no tone is sent while the page is muted, or
   before the browser allows sound.
@@ -158,7 +166,7 @@ These are **checked at run time**, and panic if they fail: that an island has a 
 or sum that the compiler couldn't prove safe.
 
 What the browser makes of the tones, and the shapes of the digits on the charts, aren't checked at
-all.
+all. How smooth a drag is has only been measured by hand, with `stet profile`.
 
 ## The code
 
@@ -171,6 +179,7 @@ It uses Stet's look, icons, dialog and shortcuts, and leaves these parts:
 
 - extra/undo, since Undo here drops the journal's last move, and so outlasts a reload.
 - extra/zoomable, since a drag has to lay lava and can't also pan.
+- widgets/range_slider, since it has two thumbs, and each slider here picks one turn.
 - extra/data_table, since the score is a fixed list of four lines, with nothing to sort or filter.
 - Toasts and tooltips, since advice and field notes would cover the island. Each has its own place,
   as does the notice of a damaged save, which has to stay until the next move.
