@@ -56,6 +56,24 @@ new one." That shows until the next move or new island, when the old text is kep
 - There's no Redo, so a move that you undo has to be made again by hand.
 - The game is in the browser's ordinary storage, so a browser's crash can lose the last minute of it.
 
+### Moving the last tile
+
+The **last tile** is the molten one that was laid or moved most recently, and is never the vent.
+Lift it, and the one before it that's still molten takes its place.
+
+- If only a lack of lava keeps the flow off a tile, picking that tile moves the last tile there. That
+  has to free enough lava, and lava has to reach every molten tile afterward. The tile that it leaves
+  is as it was before, and the rest of the flow stays put. It may move onto old forest, or out of the
+  sea. A tile that there's enough lava for is simply laid.
+- Each tile that it can move to has **hollow embers**, one for each lava that it takes. While any
+  show, the last tile has a dashed ring.
+- A click, a tap or Enter does it, in every view, and it's one move. As with a lift, the press has to
+  end without leaving its tile. If the hollow embers only appeared while it was held, it moves nothing.
+- If it can't move, nothing changes, and the advice line gives the first of these reasons that's
+  true: it frees too little lava, it's the only way to that tile, or other lava depends on it. That
+  last can only happen after a lift, and doesn't stop a move to a tile that feeds the same lava.
+- A drag never moves it, and doesn't aim at hollow embers.
+
 ### Looking ahead
 
 The **outlook** is how the game would go if the flow hardened now, and the volcano then slept to the
@@ -72,7 +90,8 @@ from any tab. Looking ahead is no move, and nothing about it is saved.
   island after one move or none, this tab can't tell that from Undo, and keeps its turn.
 - You can go on playing there, since tiles stand at today's heights, with today's embers. Molten
   tiles show as lava until the flow can harden, and then show what will grow on them, in a glowing
-  rim.
+  rim. The part of a rim that a higher tile hides is faint. Plants and the volcano's cone don't dim
+  it.
 - A tile is **set back** if the flow spares it, but at the turn shown it's at an earlier stage than
   if you slept now. Each has a violet outline and arrow, and a line counts them.
 - The field notes give a tile's name and age at the turn shown, and no height or wildlife. Then comes
@@ -92,7 +111,7 @@ from any tab. Looking ahead is no move, and nothing about it is saved.
   old forest. A tie goes to the way that takes less lava, and then by the tiles' order on the map.
   Each tile laid is a move of its own.
 - If there's no such way, or too little lava for both the way and the tile, none of it is laid. The
-  advice line gives the reason that a click would, for the first tile so refused since the drag last
+  advice line says why that tile can't be laid, for the first tile so refused since the drag last
   laid one.
 - A drag goes only by the tile that shows. An ember that's drawn on another tile, or on the volcano,
   needs a press of its own.
