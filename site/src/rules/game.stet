@@ -16,6 +16,9 @@ pub type Game {
   pub readonly history: List<List<Int>>,
   // The flow that's being laid.
   pub readonly flow: List<Int>,
+  // Each tile that lava has been put on in this turn, in order, even if it has since left. The flow
+  // can't tell which came last, since a lift may reorder it.
+  pub readonly poured: List<Int>,
 }
   claim @tiles.size == @first_tiles.size and @history.size <= @supplies.size
   claim runs_from_vent(@tiles, @flow)
@@ -57,7 +60,7 @@ pub fn Game.new(tiles: [Tile], supplies: [Size]) -> Game {
   claim result.first_tiles == tiles and result.supplies == supplies and result.flow.size == 1
 
   vent = tiles.find_where(tile => tile.is_vent()) else panic("the island has no vent")
-  Game { first_tiles: tiles, tiles, supplies, history: [], flow: [vent] }
+  Game { first_tiles: tiles, tiles, supplies, history: [], flow: [vent], poured: [] }
 }
 
 pub fn Game.is_over(self) -> Bool {
@@ -96,6 +99,9 @@ pub fn Game.openings(self) -> List<Int> {
   List.filled_by(@tiles.size, index => index).filter(index => @obstacle(index) is none)
 }
 
+// The molten tile that was laid or moved most recently.
+pub fn Game.last_tile(self) -> Int? { @poured.last_where(index => @flow.has(index)) }
+
 pub fn Game.can_harden(self) -> Bool {
   claim result == (not @is_over() and any index in @flow { @tiles[index].elevation <= 0 })
 
@@ -112,6 +118,7 @@ pub fn Game.lay(edit self, target: Int) -> Bool {
 
   if @obstacle(target) is not none { return false }
   @flow.push(target)
+  @poured.push(target)
   true
 }
 
@@ -175,13 +182,14 @@ fn Game.end_turn(edit self, take covered: List<Int>) {
   @tiles = after_turn(@tiles, covered)
   @history.push(covered)
   @flow = [@flow[0]]
+  @poured = []
 }
 
 // The game as it stood when this turn began.
 pub fn Game.without_flow(self) -> Game {
   claim result.tiles == @tiles and result.history == @history and result.supplies == @supplies
 
-  Game { ..self, flow: [@flow[0]] }
+  Game { ..self, flow: [@flow[0]], poured: [] }
 }
 
 // The island as it stood after this many turns.

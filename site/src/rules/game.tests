@@ -1,3 +1,4 @@
+import ./hex { Hex }
 import ./samples { row }
 
 // From the vent: a bare slope, a forest, a shallow, deep water, and a forest on an islet.
@@ -58,4 +59,26 @@ test "sleeping drops the flow, and nothing moves after the last turn" {
   for _ in 0..4 { expect game.sleep() }
   expect game.tiles[2].cover == :old_forest
   expect game.is_over() and not game.lay(1) and not game.sleep() and not game.harden()
+}
+
+test "the last tile is the newest that's still molten, and never the vent" {
+  var game = coast()
+  expect game.last_tile() is none
+  expect game.lay(1) and game.lay(2) and game.lay(3) and game.last_tile() == 3
+  expect game.lift(2) and game.last_tile() == 1
+  expect game.lay(2) and game.last_tile() == 2
+  expect game.sleep() and game.last_tile() is none
+}
+
+// A slope that runs east to the sea, as tiles 0 to 3. Tiles 4 and 5 are a way round tile 1 to the
+// south, and 6 and 7 are one to the north.
+fn ways_round() -> List<Tile> {
+  row([5, 4, 3, -1])
+    + [(0, 1), (1, 1), (1, -1), (2, -1)].map(((q, r)) => Tile { place: Hex { q, r }, elevation: 3 })
+}
+
+test "a lift that reorders the flow doesn't change which tile is the last" {
+  var game = Game(ways_round(), [9])
+  for target in 1..=5 { expect game.lay(target) }
+  expect game.lift(1) and game.flow == [0, 4, 5, 2, 3] and game.last_tile() == 5
 }
