@@ -8,6 +8,8 @@ pub table explain(obstacle: Obstacle) -> Str {
   :out_of_touch    => "Lava has to get there from the vent. Follow the embers."
   :uphill          => "Lava never runs uphill."
   :too_little_lava => "There isn't enough lava left for that tile."
+  :only_way_there  => "There isn't enough lava left, and the last tile is the only way there."
+  :feeds_others    => "The last tile can't move there, since other lava depends on it."
 }
 
 pub fn next_step(game: Game) -> Str {

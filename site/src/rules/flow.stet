@@ -2,7 +2,8 @@
 // one that feeds it. It may branch.
 import ./tile { Tile, lava_for }
 
-pub type Obstacle = off_the_map | already_molten | out_of_touch | uphill | too_little_lava
+// The last two only ever keep the last tile from moving.
+pub type Obstacle = off_the_map | already_molten | out_of_touch | uphill | too_little_lava | only_way_there | feeds_others
 
 // Whether lava can run straight from one tile onto the other.
 pub fn feeds(source: Tile, target: Tile) -> Bool {
@@ -101,4 +102,10 @@ pub fn after_lift(tiles: [Tile], flow: [Int], target: Int) -> List<Int> {
   }
 
   kept
+}
+
+// What lava still reaches once the tile at `from` has moved to `to`. The new tile goes in first,
+// since it may feed what the old one did.
+pub fn after_move(tiles: [Tile], flow: [Int], from: Int, to: Int) -> List<Int> {
+  after_lift(tiles, flow + [to], from)
 }

@@ -1,8 +1,8 @@
 // A game, from the first eruption to the last. No other file can change one, so its claims hold
 // whatever the page does.
 import ./flow {
-  Obstacle, after_lift, has_no_tile_twice, lava_in, lava_used, may_harden, obstacle, reaches_sea,
-  runs_from_vent,
+  Obstacle, after_lift, after_move, has_no_tile_twice, lava_in, lava_used, may_harden, obstacle,
+  reaches_sea, runs_from_vent,
 }
 import ./tile { Tile, lava_for }
 import ./turn { after_turn, next_island }
@@ -102,6 +102,30 @@ pub fn Game.openings(self) -> List<Int> {
 // The molten tile that was laid or moved most recently.
 pub fn Game.last_tile(self) -> Int? { @poured.last_where(index => @flow.has(index)) }
 
+// Whether the flow could run onto this tile, if only there were more lava.
+pub fn Game.lacks_lava_for(self, target: Int) -> Bool { @obstacle(target) == :too_little_lava }
+
+// What keeps the last tile from moving to such a tile, if anything does.
+pub fn Game.obstacle_to_move(self, target: Int) -> Obstacle? {
+  require @lacks_lava_for(target)
+
+  last = @last_tile() else return :too_little_lava
+  if @tiles[target].cost() > @lava_left() + lava_used(@tiles, [last]) { return :too_little_lava }
+  moved = after_move(@tiles, @flow, last, target)
+  if not moved.has(target) { return :only_way_there }
+  if @flow.any(index => index != last and not moved.has(index)) { return :feeds_others }
+  none
+}
+
+fn Game.can_move_to(self, target: Int) -> Bool {
+  @lacks_lava_for(target) and @obstacle_to_move(target) is none
+}
+
+// The tiles that the last one could move to.
+pub fn Game.landings(self) -> List<Int> {
+  List.filled_by(@tiles.size, index => index).filter(index => @can_move_to(index))
+}
+
 pub fn Game.can_harden(self) -> Bool {
   claim result == (not @is_over() and any index in @flow { @tiles[index].elevation <= 0 })
 
@@ -137,6 +161,16 @@ pub fn Game.lift(edit self, target: Int) -> Bool {
 
   if target == @flow[0] or not @flow.has(target) { return false }
   @flow = after_lift(@tiles, @flow, target)
+  true
+}
+
+// Moves the last tile to one that there's too little lava left for. Returns false, and changes
+// nothing, if it can't go there.
+pub fn Game.move_last(edit self, target: Int) -> Bool {
+  last = @last_tile() else return false
+  if not @can_move_to(target) { return false }
+  @flow = after_move(@tiles, @flow, last, target)
+  @poured.push(target)
   true
 }
 
