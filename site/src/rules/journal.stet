@@ -5,7 +5,7 @@ import ./flow { after_lift }
 import ./game { Game, may_lay }
 import ./terrain
 
-pub type Move = lay(Int) | lift(Int) | harden | sleep
+pub type Move = lay(Int) | lift(Int) | move_last(Int) | harden | sleep
 pub Move is Json
 
 pub data Journal { island: Int, moves: List<Move> = [] }
@@ -18,6 +18,7 @@ fn make(edit game: Game, move: Move) -> Bool {
   claim result == match move {
     :lay(target) => may_lay(before, target)
     :lift(target) => before.flow.has(target) and target != before.flow[0]
+    :move_last(target) => before.landings().has(target)
     :harden => before.can_harden()
     :sleep => not before.is_over()
   }
@@ -29,6 +30,7 @@ fn make(edit game: Game, move: Move) -> Bool {
       :lay(target) => game.history == before.history and game.flow == before.flow + [target]
       :lift(target) => game.history == before.history
         and game.flow == after_lift(before.tiles, before.flow, target)
+      :move_last(target) => game.history == before.history and game.last_tile() == target
       :harden => game.history == before.history + [before.flow] and game.flow == [before.flow[0]]
       :sleep => game.history == before.history + [List<Int>()] and game.flow == [before.flow[0]]
     }
@@ -37,6 +39,7 @@ fn make(edit game: Game, move: Move) -> Bool {
   match move {
     :lay(target) => game.lay(target)
     :lift(target) => game.lift(target)
+    :move_last(target) => game.move_last(target)
     :harden => game.harden()
     :sleep => game.sleep()
   }
@@ -86,9 +89,11 @@ pub fn Journal.undo(edit self) {
 pub fn Journal.undo_in_turn(edit self) {
   claim @island == old @island and (old @moves).starts_with(@moves)
   claim every move in (old @moves)[@moves.size..] { move != :harden and move != :sleep }
-  claim if (old @moves).last() is some(:lay(_) | :lift(_)) { @moves.size == old @moves.size - 1 }
+  claim if (old @moves).last() is some(:lay(_) | :lift(_) | :move_last(_)) {
+    @moves.size == old @moves.size - 1
+  }
 
-  if @moves.last() is some(:lay(_) | :lift(_)) { @undo() }
+  if @moves.last() is some(:lay(_) | :lift(_) | :move_last(_)) { @undo() }
 }
 
 // Whether this is a new game, and not what a move or an Undo could have made of the earlier one.

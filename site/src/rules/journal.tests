@@ -1,4 +1,5 @@
 import random
+import ./flow { Obstacle }
 import ./samples { chart, long_game }
 import ./tile { Tile }
 
@@ -10,7 +11,7 @@ fn eastward(count: Size) -> List<Move> { List.filled_by(count, i => Move.lay(ven
 test "a move that's refused isn't written down" {
   var journal = Journal { island: 1 }
   journal.add([:harden, :lay(0), :lay(vent + 1), :lay(vent + 1), :lay(-5)])
-  journal.add([:lift(vent), :lift(vent + 2), :lift(-5)])
+  journal.add([:lift(vent), :lift(vent + 2), :lift(-5), :move_last(vent - 1), :move_last(-5)])
   expect journal.moves == [:lay(vent + 1)]
 }
 
@@ -74,7 +75,77 @@ test "a lift leaves just the other tiles that lava can still reach" (island: u16
   }
 }
 
-type Step = lay | lift | harden | sleep | undo | reload
+// A slow model of picking a tile that isn't molten, where `laid` has the others from oldest to
+// newest. It gives the move that's made, or the reason that none is.
+type Answer = made(Move) | refused(Obstacle) | out_of_reach
+
+fn answer(game: Game, laid: [Int], target: Int) -> Answer {
+  cost = laid.sum(index => max(-game.tiles[index].elevation, 1))
+  (left, needed) = (game.supply() - cost, max(-game.tiles[target].elevation, 1))
+  if not reachable(game.tiles, laid + [target]).has(target) { return :out_of_reach }
+  if needed <= left { return :made(:lay(target)) }
+  last = laid.last() else return :refused(:too_little_lava)
+  if needed > left + max(-game.tiles[last].elevation, 1) { return :refused(:too_little_lava) }
+  moved = laid[..laid.size - 1] + [target]
+  reached = reachable(game.tiles, moved)
+  if not reached.has(target) { return :refused(:only_way_there) }
+  if reached != moved { return :refused(:feeds_others) }
+  :made(:move_last(target))
+}
+
+test "through lays, lifts and moves, the last tile goes just where a slow model says" (
+  island: u16,
+  luck: u16,
+) {
+  var game = terrain.new_game(island), rng = random.new(luck), laid = List<Int>()
+  for _ in 0..rng.below(6) {
+    for _ in 0..400 { _ = game.lay(rng.below(game.tiles.size)) }
+    expect game.harden() or game.sleep()
+  }
+
+  for _ in 0..40 {
+    var moves = List<Move>()
+    landings = game.landings()
+    for target in 0..game.tiles.size {
+      is_near = game.flow.any(index => game.tiles[index].place.touches(game.tiles[target].place))
+      told = if is_near and not game.flow.has(target) {
+        answer(game, laid, target)
+      } else {
+        :out_of_reach
+      }
+
+      expect landings.has(target) == (told == :made(:move_last(target)))
+      if told is :refused(reason) { expect game.obstacle_to_move(target) == reason }
+      if told is :made(move) { moves.push(move) }
+    }
+
+    if not laid.is_empty() and rng.below(6) == 0 { moves = laid.map(index => Move.lift(index)) }
+    if moves.is_empty() { continue }
+    move = moves[rng.below(moves.size)]
+    expect make(edit game, move)
+    laid = match move {
+      :lay(target) => laid + [target]
+      :lift(target) => reachable(game.tiles, laid.filter(index => index != target))
+      :move_last(target) => laid[..laid.size - 1] + [target]
+      else => panic("the turn doesn't end here")
+    }
+
+    expect game.flow[1..].sorted() == laid.sorted() and game.last_tile() == laid.last()
+  }
+}
+
+test "a moved tile is saved under its own name, and an old save's refused tile moves nothing" {
+  var journal = Journal { island: 1 }
+  journal.add(eastward(5) + [:lay(71), :lay(97)])
+  full = copy journal
+  expect Journal { island: 1, moves: full.moves + [:lay(96)] }.replay() == full.replay()
+  journal.add([:move_last(96)])
+  expect json.encode(journal).ends_with(`{"lay":97},{"move_last":96}]}`)
+  journal.undo_in_turn()
+  expect journal == full
+}
+
+type Step = lay | lift | move_last | harden | sleep | undo | reload
 
 // Most steps lay a tile, so that flows get to the sea.
 const steps = Step.all + List.filled(6, Step.lay)
@@ -88,12 +159,13 @@ test "Undo goes back through each game that there has been, one at a time" (
   for _ in 0..40 {
     step = steps[rng.below(steps.size)]
 
-    // Some of these can't be laid, and some can't be lifted.
-    near = game.flow + game.openings()
+    // Each kind of move is refused for some of these.
+    near = game.flow + game.openings() + game.landings()
     target = near[rng.below(near.size)]
     match step {
       :lay => journal.add([:lay(target)])
       :lift => journal.add([:lift(target)])
+      :move_last => journal.add([:move_last(target)])
       :harden => journal.add([:harden])
       :sleep => journal.add([:sleep])
       :undo => journal.undo()
