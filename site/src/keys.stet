@@ -47,7 +47,7 @@ pub fn press_on_island(event: KeyEvent) {
     "ArrowRight" => move_to(Hex { ..place, q: place.q + 1 })
     "ArrowUp" => move_to(in_row(place, place.r - 1))
     "ArrowDown" => move_to(in_row(place, place.r + 1))
-    "Enter" | " " => if not event.repeat and play.pointed is some(index) { play.lay_or_lift(index) }
+    "Enter" | " " => if not event.repeat and play.pointed is some(index) { play.choose(index) }
     else => return
   }
 

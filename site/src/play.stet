@@ -118,18 +118,31 @@ pub fn begin(number: Int) {
 
 pub fn lay(target: Int) {
   if @game.is_over() { return }
-  @refusal = @game.obstacle(target)
-  if @refusal is not none {
+  pour(:lay(target), target, @game.obstacle(target))
+}
+
+// What a click, a tap or Enter does.
+pub fn choose(target: Int) {
+  if @game.is_over() { return }
+  if @game.flow.has(target) {
+    lift(target)
+  } else if @game.lacks_lava_for(target) {
+    pour(:move_last(target), target, @game.obstacle_to_move(target))
+  } else {
+    lay(target)
+  }
+}
+
+// Makes a move that puts lava on `target`, unless there's an obstacle to tell of.
+fn pour(move: Move, target: Int, obstacle: Obstacle?) {
+  @refusal = obstacle
+  if obstacle is not none {
     @refused_in = @saved.value
     return
   }
 
-  @saved.change(it => it.add([:lay(target)]))
+  @saved.change(it => it.add([move]))
   sound.pour(@game.tiles[target].height())
-}
-
-pub fn lay_or_lift(target: Int) {
-  if @game.flow.has(target) { lift(target) } else { lay(target) }
 }
 
 fn lift(target: Int) {

@@ -12,6 +12,9 @@ const first_tiles = terrain.new_game(1).tiles
 
 pub const east: List<(Int, Int)> = [(1, 0), (2, 0), (3, 0), (4, 0)]
 
+// This flow uses all of the first turn's lava.
+pub const full_flow: List<(Int, Int)> = east + [(5, 0), (4, -1), (3, 1)]
+
 // This flow buries four tiles of old forest.
 pub const through_forest: List<(Int, Int)> = [(0, 1), (0, 2), (1, 2), (1, 1), (2, 2)]
 

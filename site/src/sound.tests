@@ -1,5 +1,5 @@
 import test_tabs
-import ./player { east, lava_left, open_game, pick }
+import ./player { east, full_flow, lava_left, lays, open_after, open_game, pick }
 
 type FakeSpeaker { is_allowed: Bool = true }
 
@@ -27,6 +27,13 @@ test "lava sounds deeper as it runs down, and a refusal or Mute is silent"
   pick(tab, [(5, 0)])
   tab.click("Let it harden")
   expect Speaker.play.calls.size == 4
+}
+
+test "a tile that's moved sounds as one that's laid does" with test_tabs, Speaker = FakeSpeaker {} {
+  tab = open_after(lays(full_flow[..6]))
+  pick(tab, [(3, 1), (4, 1), (5, -2)])
+  tones = Speaker.play.calls.map(call => call.args.tone)
+  expect tones.size == 2 and tones[0] == tones[1]
 }
 
 // The browser would hold them all, and play them together once it may.

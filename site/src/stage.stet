@@ -10,11 +10,13 @@ import ./paint/scene { Scene }
 import ./play
 import ./rules/way { way_to }
 
-// A press that hasn't ended. If it ends without leaving `to_pick`, it lays or lifts that tile.
+// A press that hasn't ended. If it ends without leaving `to_pick`, it picks that tile.
 data Stroke {
   pointer: Int,
   to_pick: Int?,
   can_pour: Bool,
+  // Whether the last tile could move there when the press began.
+  is_on_landing: Bool,
   // Where the pointer has been since it last poured.
   trail: List<Point>,
   crossed: List<Int> = [],
@@ -25,6 +27,7 @@ data Stroke {
 var stroke: Stroke? = none
 
 live openings = play.game.openings()
+live landings = play.game.landings()
 
 live scene = Scene {
   lens: lens.chosen,
@@ -49,10 +52,19 @@ fn press(event: PointerEvent) {
   play.point_at(aim.tile_at(@scene, at))
   is_second_finger = event.touch and @stroke is not none
   can_pour = play.pointed is not none and not is_second_finger
-  @stroke = Stroke { pointer: event.id, to_pick: play.pointed, can_pour, trail: [at] }
+  is_on_landing = play.pointed is some(index) and @landings.has(index)
+  @stroke = Stroke {
+    pointer: event.id,
+    to_pick: play.pointed,
+    can_pour,
+    is_on_landing,
+    trail: [at],
+  }
 
-  // A finger has to wait, since it may be the start of a pinch.
-  if not event.touch { lay_first_tile() }
+  // A finger has to wait, since it may be the start of a pinch. So does any press that asks to move
+  // the last tile, since it may be the start of a drag.
+  asks_to_move = play.pointed is some(index) and play.game.lacks_lava_for(index)
+  if not event.touch and not asks_to_move { lay_first_tile() }
 }
 
 fn move(event: PointerEvent) {
@@ -101,7 +113,7 @@ fn pour_at(edit held: Stroke, point: Point) {
     for index in way { play.lay(index) }
     held.is_stalled = false
   } else if not held.is_stalled {
-    play.lay(target)  // This is refused, for the reason that a click would be.
+    play.lay(target)  // This is refused, and says why.
     held.is_stalled = true
   }
 }
@@ -110,7 +122,14 @@ fn release(event: PointerEvent) {
   held = @stroke else return
   if held.pointer != event.id { return }
   @stroke = none
-  if held.to_pick is some(target) { play.lay_or_lift(target) }
+  target = held.to_pick else return
+
+  // Undo or another tab can change the game under a press, which wasn't meant to move a tile.
+  if @landings.has(target) and not held.is_on_landing {
+    play.lay(target)
+  } else {
+    play.choose(target)
+  }
 }
 
 // The canvas would go on hearing a press from behind a dialog, so opening one calls this.
@@ -135,7 +154,7 @@ pub view Island() {
     role="application"
     tabindex="0"
     aria-label="The island. The arrows move over it, and Enter lays lava."
-    class.can-pour={play.pointed is some(index) and @openings.has(index)}
+    class.can-pour={play.pointed is some(index) and (@openings.has(index) or @landings.has(index))}
     on.mount={await animate(element)}
     on.keydown={keys.press_on_island(event)}
     on.pointerdown={press(event)}

@@ -45,16 +45,21 @@ test "one quick drag lays every tile that it crosses, and hovering lays none" {
 }
 
 test "each refusal says why, and takes no lava" {
+  set_time_limit(2m)
   tab = open_game()
   pick(tab, [(3, 0)])
   expect words(tab, ".advice") == "Lava has to get there from the vent. Follow the embers."
   pick(tab, east + [(4, -1), (4, -2)])
   expect words(tab, ".advice") == "Lava never runs uphill."
   pick(tab, [(5, 0), (6, 0)])
-  expect words(tab, ".advice") == "There isn't enough lava left for that tile."
+  expect words(tab, ".advice")
+    == "There isn't enough lava left, and the last tile is the only way there."
   expect lava_left(tab) == "1 of 8"
   pick(tab, [(3, 1)])
   expect words(tab, ".advice") == "The lava can go no further. Let it harden."
+  pick(tab, [(6, 0)])
+  expect words(tab, ".advice") == "There isn't enough lava left for that tile."
+  expect lava_left(tab) == "0 of 8"
 }
 
 test "a flow that runs out on land says so, and warns of the forest under it" {

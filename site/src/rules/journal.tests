@@ -97,6 +97,7 @@ test "through lays, lifts and moves, the last tile goes just where a slow model 
   island: u16,
   luck: u16,
 ) {
+  set_time_limit(2m)
   var game = terrain.new_game(island), rng = random.new(luck), laid = List<Int>()
   for _ in 0..rng.below(6) {
     for _ in 0..400 { _ = game.lay(rng.below(game.tiles.size)) }

@@ -1,0 +1,163 @@
+// Moving the last tile, on the page. The figures are the owner's.
+import json
+import test_tabs { BrowserTab, css }
+import ./player {
+  Hand, drag, east, full_flow, laid, lava_left, lays, let_go, open_after, open_game, pick, point,
+  press_at, slide_to, top_of, words,
+}
+import ./rules/journal { Journal }
+
+with test_tabs
+
+const too_little = "There isn't enough lava left for that tile."
+
+// The full flow, with its last tile here.
+fn ending_on(q: Int, r: Int) -> List<(Int, Int)> { full_flow[..6] + [(q, r)] }
+
+fn tap(tab: BrowserTab, hand: Hand, q: Int, r: Int) { drag(tab, hand, [top_of(tab, q, r)]) }
+
+fn notes_on(tab: BrowserTab, q: Int, r: Int) -> Text {
+  point(tab, q, r)
+  words(tab, ".notes h2, .notes small")
+}
+
+test "a click moves the last tile, and leaves the one that it was on as it was" {
+  set_time_limit(2m)
+  tab = open_after([])
+  pick(tab, full_flow)
+  expect words(tab, ".advice, .heading")
+    == "The lava can go no further. Let it harden. | Heading for 148 (+8)"
+  pick(tab, [(2, 1)])
+  expect notes_on(tab, 2, 1) == "Lava | Height 1" and notes_on(tab, 3, 1) == "Shallows | Depth 1"
+  expect lava_left(tab) == "0 of 8" and words(tab, ".heading") == "Heading for 146 (+6)"
+  pick(tab, [(5, -2)])
+  expect laid(tab) == ending_on(5, -2) and words(tab, ".heading") == "Heading for 148 (+8)"
+  tab.click("Let it harden")
+  expect words(tab, ".total, .prize-land .tally") == "180 | Land × 44"
+  expect notes_on(tab, 2, 1).contains("Height 1 ")
+}
+
+test "one Undo puts a moved tile back, after a reload or in another tab" {
+  set_time_limit(2m)
+  tab = open_after(lays(full_flow))
+  other = if each(false, true) { open_game() } else { tab }
+  tap(tab, :finger, 2, 1)
+  tap(tab, :finger, 5, -2)
+  tab.reload()
+  for flow in [ending_on(2, 1), ending_on(3, 1), full_flow[..6].list()] {
+    other.click("Undo")
+    expect laid(tab) == flow
+  }
+
+  expect lava_left(tab) == "1 of 8"
+}
+
+test "a press that frees too little lava, or is out of touch, says so and changes nothing" {
+  set_time_limit(2m)
+  (tab, hand) = (open_after(lays(full_flow)), each(Hand.mouse, Hand.finger))
+  save = tab.stored(:local, "journal")
+  tap(tab, hand, 4, 1)
+  expect words(tab, ".advice") == too_little
+  tap(tab, hand, -3, 0)
+  expect words(tab, ".advice") == "Lava has to get there from the vent. Follow the embers."
+  drag(tab, hand, [top_of(tab, 4, -1), top_of(tab, 5, -2)])
+  expect words(tab, ".advice") == too_little and tab.stored(:local, "journal") == save
+}
+
+test "a move can free lava, and a tile that there's enough for is then simply laid" {
+  set_time_limit(2m)
+  tab = open_after(lays(east + [(4, -1), (3, 1), (5, 0)]))
+  pick(tab, [(5, -2)])
+  expect notes_on(tab, 5, 0) == "Open water | Depth 2" and lava_left(tab) == "1 of 8"
+  pick(tab, [(2, 1)])
+  expect laid(tab) == east + [(4, -1), (3, 1), (5, -2), (2, 1)] and lava_left(tab) == "0 of 8"
+}
+
+test "once the last tile is lifted, the one before it moves" {
+  set_time_limit(2m)
+  tab = open_after(lays(full_flow))
+  pick(tab, [(3, 1)])
+  expect lava_left(tab) == "1 of 8"
+  pick(tab, [(5, -1)])
+  expect laid(tab) == east + [(5, 0), (5, -1)] and lava_left(tab) == "0 of 8"
+}
+
+test "Enter moves the last tile onto old forest in Future, and a click moves it off" {
+  set_time_limit(2m)
+  tab = open_after([])
+  tab.press("4")
+  pick(tab, full_flow)
+  for key in ["left", "left", "left", "enter"] { tab.press_in(css("#island"), key) }
+  expect words(tab, ".advice strong, .heading")
+    == "This buries 1 tile of old forest. | Heading for 141 (+1)"
+  pick(tab, [(3, 1)])
+  expect words(tab, ".advice strong, .heading") == "Heading for 148 (+8)"
+}
+
+test "the last tile can move out of the sea" {
+  set_time_limit(2m)
+  tab = open_after(lays([(0, -1), (1, -1), (2, -1), (-1, 0)] + east))
+  pick(tab, [(3, -1)])
+  expect notes_on(tab, 4, 0) == "Shallows | Depth 1" and tab.is_disabled("Let it harden")
+  expect words(tab, ".advice, .heading")
+    == "This flow has stopped short of the sea. Undo, or sleep this turn. | Heading for 140"
+}
+
+test "a last tile that other lava depends on stays, and the advice says why" {
+  set_time_limit(2m)
+
+  // Once (3, 0) is lifted, only (2, 1) feeds (3, 1).
+  tab = open_after(lays(east[..3] + [(3, 1), (3, -1), (4, -1), (-1, 0), (2, 1)]))
+  pick(tab, [(3, 0)])
+  save = tab.stored(:local, "journal")
+  pick(tab, [(5, -1)])
+  expect words(tab, ".advice") == "The last tile can't move there, since other lava depends on it."
+  expect tab.stored(:local, "journal") == save
+}
+
+test "a press that leaves its tile moves nothing, even if it comes back" {
+  set_time_limit(2m)
+  (tab, hand) = (open_after(lays(full_flow)), each(Hand.mouse, Hand.finger))
+  (start, other) = (top_of(tab, 2, 1), top_of(tab, 1, 1))
+  for path in [[start, other, other], [start, other, start], [top_of(tab, 2, 0), start, start]] {
+    drag(tab, hand, path)
+    expect laid(tab) == full_flow and words(tab, ".advice") == too_little
+  }
+
+  // This one only shifts a little. It's neither made nor refused until it ends.
+  tab.reload()
+  press_at(tab, hand, start)
+  slide_to(tab, hand, top_of(tab, 2, 1, down: 0.2))
+  expect laid(tab) == full_flow and words(tab, ".advice strong") == ""
+  let_go(tab, hand)
+  expect laid(tab) == ending_on(2, 1)
+}
+
+test "a press that's interrupted, by a dialog or a pinch, moves nothing" {
+  set_time_limit(2m)
+  tab = open_after(lays(full_flow))
+  for hand in Hand.all {
+    press_at(tab, hand, top_of(tab, 2, 1))
+    tab.press("?")
+    let_go(tab, hand)
+    tab.press("escape")
+    expect laid(tab) == full_flow
+  }
+
+  (left, right) = (top_of(tab, -1, 0), top_of(tab, 2, 1))
+  tab.finger_down(css("#island"), left.x, left.y)
+  tab.finger_down(css("#island"), right.x, right.y, finger: 2)
+  tab.finger_move(css("#island"), left.x - 100.0, left.y)
+  tab.finger_up()
+  tab.finger_up(finger: 2)
+  expect laid(tab) == full_flow
+}
+
+test "a press on an ordinary ember moves nothing, though another tab uses up the lava under it" {
+  set_time_limit(2m)
+  tab = open_after(lays(full_flow[..6]))
+  press_at(tab, :finger, top_of(tab, 2, 1))
+  tab.store(:local, "journal", json.encode(Journal { island: 1, moves: lays(full_flow) }))
+  let_go(tab, :finger)
+  expect laid(tab) == full_flow and words(tab, ".advice") == too_little
+}
