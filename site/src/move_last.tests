@@ -1,9 +1,10 @@
 // Moving the last tile, on the page. The figures are the owner's.
 import json
-import test_tabs { BrowserTab, css }
+import test_tabs { BrowserTab, TestColor, css, wait }
+import ./paint/camera { Point }
 import ./player {
-  Hand, drag, east, full_flow, laid, lava_left, lays, let_go, open_after, open_game, pick, point,
-  press_at, slide_to, top_of, words,
+  Hand, camera_of, ridge_moves, saved_game, drag, east, full_flow, laid, lava_left, lays, let_go,
+  open_after, open_game, pick, point, press_at, slide_to, top_of, words,
 }
 import ./rules/journal { Journal }
 
@@ -160,4 +161,66 @@ test "a press on an ordinary ember moves nothing, though another tab uses up the
   tab.store(:local, "journal", json.encode(Journal { island: 1, moves: lays(full_flow) }))
   let_go(tab, :finger)
   expect laid(tab) == full_flow and words(tab, ".advice") == too_little
+}
+
+fn color_near(tab: BrowserTab, pixel: Point, right: F64) -> TestColor {
+  tab.color_at(css("#island"), pixel.x + right * camera_of(tab).scale(), pixel.y)
+}
+
+// How many hollow embers a tile has: rings of gold, with no gold or ember inside.
+fn hollow_embers(tab: BrowserTab, q: Int, r: Int, down: F64 = 0.0) -> Int {
+  wait(300ms)
+  middle = top_of(tab, q, r, down)
+  [-0.23, -0.115, 0.0, 0.115, 0.23].count(right => {
+    is_gold(color_near(tab, middle, right - 0.09))
+      and is_gold(color_near(tab, middle, right + 0.09))
+      and not is_gold(color_near(tab, middle, right))
+      and color_near(tab, middle, right).g != 122
+  })
+}
+
+fn is_gold(color: TestColor) -> Bool { color.r > 230 and 175 < color.g < 205 and color.b < 120 }
+
+// The molten tiles that have the pale dashes of the ring.
+fn marked(tab: BrowserTab) -> List<(Int, Int)> {
+  wait(300ms)
+  laid(tab).filter(((q, r)) => {
+    color_near(tab, top_of(tab, q, r, down: 0.04), 0.367)
+      == TestColor { r: 255, g: 246, b: 220, a: 255 }
+  })
+}
+
+test "in every view, hollow embers show where the last tile can go, and that tile is marked" {
+  set_time_limit(3m)
+  tab = open_after(lays(full_flow))
+  for (view, down) in [("Heights", 0.22), ("Ages", 0.22), ("Future", 0.0), ("Island", 0.0)] {
+    tab.click(view)
+    counts = [(2, 1), (5, -2), (4, 1), (3, 2)].map(((q, r)) => hollow_embers(tab, q, r, down))
+    expect counts == [1, 1, 0, 0] and marked(tab) == [(3, 1)]
+    drag(tab, :mouse, [top_of(tab, 5, -2, down)])
+    expect marked(tab) == [(5, -2)] and hollow_embers(tab, 3, 1, down) == 1
+    tab.click("Undo")
+  }
+}
+
+test "hollow embers count the lava, can show beside ordinary ones, and take the mark with them" {
+  set_time_limit(2m)
+  tab = open_after(lays(full_flow))
+  pick(tab, [(3, 1)])
+  expect marked(tab) == [(4, -1)] and hollow_embers(tab, 5, -1) == 2
+  expect hollow_embers(tab, 2, 1) == 0 and color_near(tab, top_of(tab, 2, 1), 0.0).g == 122
+  pick(tab, [(5, 0)])
+  expect marked(tab) == [] and hollow_embers(tab, 5, -1) == 0
+}
+
+test "a press picks a hollow ember that's drawn on a ridge, and doesn't lift the ridge's lava" {
+  set_time_limit(2m)
+  west = [(0, -1), (-1, -1), (-2, -1), (-3, -1), (-4, -1), (-5, -1)]
+  flow = west + east + [(5, 0), (3, 1)]
+  (tab, hand) = (open_after(ridge_moves() + lays(flow)), each(Hand.mouse, Hand.finger))
+  tab.click("Heights")
+  (tiles, ember) = (saved_game(tab).tiles, top_of(tab, 0, -2, down: 0.22).moved(4.0, 0.0))
+  expect camera.tile_at(tiles, camera_of(tab).to_picture(ember)) == saved_game(tab).flow[1]
+  drag(tab, hand, [ember])
+  expect laid(tab) == flow[..11] + [(0, -2)]
 }

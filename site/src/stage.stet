@@ -35,6 +35,8 @@ live scene = Scene {
   turns_done: play.shown_turn,
   flow: play.game.flow,
   openings: @openings,
+  last_tile: play.game.last_tile(),
+  landings: @landings,
   pointed: play.pointed,
 }
 

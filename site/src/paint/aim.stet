@@ -10,7 +10,8 @@ const drag_reach = 0.3
 
 // An ember is painted over whatever stands in front of its tile, so it's picked first too.
 pub fn tile_at(scene: Scene, point: Point) -> Int? {
-  marks.ember_at(scene, point) else camera.tile_at(scene.tiles, point)
+  marks.ember_at(scene, scene.landings + scene.openings, point)
+    else camera.tile_at(scene.tiles, point)
 }
 
 // The tile that a drag through this point aims at. It's always the one that shows.
@@ -20,7 +21,7 @@ pub fn target_at(scene: Scene, point: Point) -> Int? {
   is_near = camera.top(tile).distance(point) <= drag_reach
 
   // A tile's own embers can stick out further, which mustn't cost a forest.
-  is_on_ember = tile.cover != :old_forest and marks.ember_at(scene, point) == index
+  is_on_ember = tile.cover != :old_forest and marks.ember_at(scene, scene.openings, point) == index
   if is_near or is_on_ember { index } else { none }
 }
 

@@ -15,7 +15,13 @@ fn random_scene(island: Int, lens: Lens, edit rng: Rng) -> Scene {
     for _ in 0..rng.below(400) { _ = game.lay(rng.below(game.tiles.size)) }
   }
 
-  Scene { lens, tiles: game.tiles, flow: game.flow, openings: game.openings() }
+  Scene {
+    lens,
+    tiles: game.tiles,
+    flow: game.flow,
+    openings: game.openings(),
+    landings: game.landings(),
+  }
 }
 
 fn in_oval(middle: Point, width: F64, height: F64, edit rng: Rng) -> Point {
@@ -31,11 +37,11 @@ fn on_volcano(base: Point, edit rng: Rng) -> Point {
   mouth.moved((rng.float() - 0.5) * (0.48 + 0.5 * down / 0.54), down)
 }
 
-// The tile and the middle of each ember.
+// The tile and the middle of each ember, hollow or not.
 fn embers_in(scene: Scene) -> List<(Int, Point)> {
   rows: List<List<F64>> = [[0.0], [-0.115, 0.115], [-0.23, 0.0, 0.23]]
   down = if scene.lens is :heights | :ages { 0.22 } else { 0.0 }
-  scene.openings.flat_map(index => {
+  (scene.openings + scene.landings).flat_map(index => {
     tile = scene.tiles[index]
     rows[tile.cost() - 1].map(right => (index, top(tile).moved(right, down)))
   })
@@ -52,7 +58,7 @@ test "all of the volcano that no ember covers is the vent" (island: u16, luck: u
   }
 }
 
-test "all of an ember picks its tile, and a drag lays it too where the tile shows" (
+test "all of an ember picks its tile, and a drag lays an ordinary one too where the tile shows" (
   island: u16,
   luck: u16,
   lens: Lens,
@@ -63,7 +69,10 @@ test "all of an ember picks its tile, and a drag lays it too where the tile show
     for _ in 0..10 {
       point = in_oval(middle, 0.266, 0.266, edit rng)
       expect tile_at(scene, point) == index
-      if camera.tile_at(scene.tiles, point) == index and scene.tiles[index].cover != :old_forest {
+      if scene.landings.has(index) {
+        expect target_at(scene, point) == target_at(Scene { ..scene, landings: [] }, point)
+      } else if camera.tile_at(scene.tiles, point) == index
+          and scene.tiles[index].cover != :old_forest {
         expect target_at(scene, point) == index
       }
     }
@@ -79,7 +88,7 @@ fn rugged_scene(lens: Lens, edit rng: Rng) -> Scene {
 
   var game = Game(tiles, [30])
   for _ in 0..400 { _ = game.lay(rng.below(tiles.size)) }
-  Scene { lens, tiles, flow: game.flow, openings: game.openings() }
+  Scene { lens, tiles, flow: game.flow, openings: game.openings(), landings: game.landings() }
 }
 
 // Tiles are painted in order, so only a later one can hide part of another's top.

@@ -1,5 +1,6 @@
 // What's drawn over the island to help the player.
 import browser
+import math { tau }
 import ../rules/tile { Tile }
 import ./brush { Pen }
 import ./camera { Point, top }
@@ -15,17 +16,22 @@ pub fn paint(pen: Pen, scene: Scene, seconds: F64) {
     for index in future.set_back { paint_set_back(pen, scene.tiles[index]) }
   }
 
+  if scene.last_tile is some(index) and not scene.landings.is_empty() {
+    paint_last_tile(pen, scene.tiles[index])
+  }
+
+  for index in scene.landings { paint_hollow_embers(pen, embers(scene, index), seconds) }
   for index in scene.openings { paint_embers(pen, embers(scene, index), seconds) }
   if scene.pointed is some(index) { paint_outline(pen, scene.tiles[index]) }
 }
 
-// The tile whose ember is painted at this point.
-pub fn ember_at(scene: Scene, point: Point) -> Int? {
+// The one of these tiles whose ember is painted at this point.
+pub fn ember_at(scene: Scene, among: [Int], point: Point) -> Int? {
   reach = ember_radius + ember_pulse + ember_rim
-  scene.openings.last_where(index => embers(scene, index).any(it => it.distance(point) <= reach))
+  among.last_where(index => embers(scene, index).any(it => it.distance(point) <= reach))
 }
 
-// A tile that the lava can run onto has an ember for each measure that it would take.
+// A tile that lava can run or move onto has an ember for each measure that it would take.
 fn embers(scene: Scene, index: Int) -> List<Point> {
   tile = scene.tiles[index]
 
@@ -37,13 +43,35 @@ fn embers(scene: Scene, index: Int) -> List<Point> {
   )
 }
 
+fn radius_at(seconds: F64) -> F64 { ember_radius + ember_pulse * (seconds * 4.0).sin() }
+
 fn paint_embers(pen: Pen, middles: [Point], seconds: F64) {
-  radius = ember_radius + ember_pulse * (seconds * 4.0).sin()
+  radius = radius_at(seconds)
   for middle in middles {
     brush.blob(pen, middle, radius + ember_rim, "#2a0f0abb")
     brush.blob(pen, middle, radius + 0.018, "#ffe9b0")
     brush.blob(pen, middle, radius, "#ff7a1f")
   }
+}
+
+// These are as large as the others, and the ground shows through them.
+fn paint_hollow_embers(pen: Pen, middles: [Point], seconds: F64) {
+  for middle in middles {
+    pen.begin_path()
+    pen.arc(middle.x, middle.y, radius_at(seconds) + 0.015, 0, tau)
+    brush.stroke(pen, 2.0 * (ember_rim - 0.015), "#2a0f0abb")
+    brush.stroke(pen, 0.036, "#ffc56b")
+  }
+}
+
+// A dashed ring, which lies between a chart's number and the future's rim.
+fn paint_last_tile(pen: Pen, tile: Tile) {
+  pen.begin_path()
+  pen.ellipse(top(tile).x, top(tile).y, 0.37, 0.37 * camera.tilt, 0, 0, tau)
+  brush.stroke(pen, 0.09, "#2a0f0add")
+  pen.set_line_dash([0.1, 0.11])
+  brush.stroke(pen, 0.05, "#fff6dc")
+  pen.set_line_dash(List<F64>())
 }
 
 fn paint_outline(pen: Pen, tile: Tile) {

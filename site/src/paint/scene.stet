@@ -16,6 +16,9 @@ pub data Scene {
   // The molten tiles, and those that the lava could run onto next.
   flow: List<Int> = [],
   openings: List<Int> = [],
+  // The last tile, and those that it could move to.
+  last_tile: Int? = none,
+  landings: List<Int> = [],
   pointed: Int? = none,
   future: Future? = none,
 }

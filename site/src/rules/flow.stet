@@ -3,7 +3,14 @@
 import ./tile { Tile, lava_for }
 
 // The last two only ever keep the last tile from moving.
-pub type Obstacle = off_the_map | already_molten | out_of_touch | uphill | too_little_lava | only_way_there | feeds_others
+pub type Obstacle =
+  | off_the_map
+  | already_molten
+  | out_of_touch
+  | uphill
+  | too_little_lava
+  | only_way_there
+  | feeds_others
 
 // Whether lava can run straight from one tile onto the other.
 pub fn feeds(source: Tile, target: Tile) -> Bool {
