@@ -22,7 +22,7 @@ pub view HowToPlay() {
       <Lessons/>
       <details>
         <summary>"Keys"</summary>
-        <p>"Tab to the island. The arrows move over it, and Enter lays or lifts a tile."</p>
+        <p>"Tab to the island. The arrows move over it, and Enter lays, lifts or moves a tile."</p>
         <shortcuts.Sheet commands={keys.commands}/>
       </details>
       <footer>
@@ -37,7 +37,8 @@ view Lessons() {
     <section>
       <h3>"Pour to the sea"</h3>
       "Lay lava tile by tile from the vent. It can branch, but it never runs uphill. Embers show "
-      "where it can go, and how much it takes: deeper water takes more. Pick a molten tile to lift it."
+      "where it can go, and how much it takes: deeper water takes more. Pick a molten tile to lift it. "
+      "When the lava runs short, pick hollow embers to move your last tile there."
     </section>
     <section>
       <h3>"Mind the ridges"</h3>
