@@ -5,7 +5,7 @@ import test_tabs { BrowserTab, TestColor, css, wait }
 import ./paint/camera { Point }
 import ./player {
   Hand, camera_of, color_of, drag, east, is_fiery, lava_left, lays, open_after, open_game, pick,
-  ridge_moves, saved_game, sleeps, through_forest, turn_11, words,
+  ridge_moves, saved_game, sleeps, through_forest, top_of, turn_11, words,
 }
 import ./rules/journal { Journal, Move }
 import ./rules/samples { long_game }
@@ -214,6 +214,30 @@ test "molten tiles show as lava until the flow can harden, and then as plants in
 
   tab.click("Let it harden")
   expect not is_fiery(color_of(tab, 4, 0, right: 0.42))
+}
+
+// How a rim looks at the middle of each side, clockwise from the right one. No plant has much red.
+fn rim_of(tab: BrowserTab, q: Int, r: Int) -> Text {
+  wait(300ms)
+  sides = [
+    (0.435, 0.0), (0.218, 0.301), (-0.218, 0.301), (-0.435, 0.0), (-0.218, -0.301), (0.218, -0.301),
+  ]
+  looks = sides.map(((right, down)) => {
+    pixel = top_of(tab, q, r, down).moved(right * camera_of(tab).scale(), 0.0)
+    color = tab.color_at(css("#island"), pixel.x, pixel.y)
+    if is_fiery(color) { "bright" } else if 100 < color.r < 180 { "faint" } else { "none" }
+  })
+
+  looks.join(" ")
+}
+
+test "a rim is faint just where it passes behind a ridge" {
+  set_time_limit(2m)
+  tab = open_future(ridge_moves())
+  pick(tab, [(0, -1), (0, -2), (0, -3)])
+  tab.hover("Undo")
+  expect rim_of(tab, 0, -1) == "bright bright bright bright bright bright"
+  expect rim_of(tab, 0, -2) == "faint faint faint faint bright bright"
 }
 
 test "a turn's end isn't played out over the future" {

@@ -37,6 +37,14 @@ fn trace_line(pen: Pen, points: [Point]) {
   for point in points { pen.line_to(point.x, point.y) }
 }
 
+// Until the pen is restored, it paints nothing inside this outline, or over a tile's width away
+// from `middle`.
+pub fn mask(pen: Pen, outline: [Point], middle: Point) {
+  trace_line(pen, outline)
+  pen.rect(middle.x - 1.0, middle.y - 1.0, 2, 2)
+  pen.clip(:evenodd)
+}
+
 // A disc, or an oval if it's squashed.
 pub fn blob(pen: Pen, middle: Point, radius: F64, color: Str, squash: F64 = 1.0) {
   pen.begin_path()

@@ -76,6 +76,19 @@ fn is_inside(outline: [Point], point: Point) -> Bool {
   true
 }
 
+// The outline of a tile's top and its cliffs.
+pub fn column(tile: Tile) -> List<Point> {
+  corners[..3].map(corner => foot(tile.place).plus(corner))
+    + corners[3..].map(corner => top(tile).plus(corner))
+}
+
+// Whether one tile's column hides any of the other's top.
+pub fn hides(front: Tile, tile: Tile) -> Bool {
+  if front.place.r <= tile.place.r or front.height() <= tile.height() { return false }
+  across = (top(front).x - top(tile).x).abs()
+  across < 1.0 and top(front).y - top(tile).y < corners[1].y * (2.0 - across)
+}
+
 // A canvas of this size in pixels, with the picture fitted in the middle of it.
 pub data Camera { width: F64, height: F64 }
 

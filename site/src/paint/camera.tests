@@ -1,3 +1,4 @@
+import random
 import ../rules/terrain
 
 test "the middle of each tile of a new island is in view, and picks that tile" {
@@ -27,4 +28,17 @@ test "the cone hides only what it's painted over, and a tall tile in front hides
   expect tile_at([behind, vent], crater(vent).moved(0.25, 0.05)) == 1
   expect tile_at([behind, vent], crater(vent).moved(0.28, 0.05)) == 0
   expect tile_at([vent, ridge], top(vent).moved(0.3, 0.25)) == 1
+}
+
+test "a column masks a top just where the pointer finds it in front" (luck: u16) {
+  var rng = random.new(luck)
+  tile = Tile { place: Hex { q: 3, r: 0 }, elevation: rng.below(8) - 2 }
+  place = Hex { q: 1 + rng.below(4), r: rng.below(5) - 1 }
+  front = Tile { place, elevation: rng.below(14) - 2 }
+  if place == tile.place { return }
+  for _ in 0..50 {
+    point = top(tile).plus(on_ground(rng.float() * tau, 0.49 * rng.float()))
+    is_covered = place.r > 0 and tile_at([tile, front], point) == 1
+    expect (hides(front, tile) and is_inside(column(front).reversed(), point)) == is_covered
+  }
 }

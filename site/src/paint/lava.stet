@@ -46,15 +46,28 @@ pub fn paint_stream(pen: Pen, scene: Scene, seconds: F64) {
 // In the future, only a glowing rim is left of the lava on each tile. It's painted over the plants,
 // which would hide most of it.
 pub fn paint_rims(pen: Pen, scene: Scene, seconds: F64) {
-  pen.begin_path()
-  for index in scene.flow {
-    tile = scene.tiles[index]
-    if not tile.is_vent() { brush.trace_hexagon(pen, top(tile), 0.87) }
-  }
+  molten = scene.flow.map(index => scene.tiles[index]).filter(tile => not tile.is_vent())
 
-  brush.stroke(pen, 0.17, "rgb(255 100 20 / {0.3 + 0.08 * (seconds * 3.0).sin()})")
-  brush.stroke(pen, 0.08, "#f2541b")
-  brush.stroke(pen, 0.03, "#ffd45e")
+  // The bright rims cover this faint line, except where a ridge hides them.
+  trace_rims(pen, molten)
+  brush.stroke(pen, 0.04, "#ffb06066")
+  for tile in molten {
+    pen.save()
+    for front in scene.tiles {
+      if camera.hides(front, tile) { brush.mask(pen, camera.column(front), top(tile)) }
+    }
+
+    trace_rims(pen, [tile])
+    brush.stroke(pen, 0.17, "rgb(255 100 20 / {0.3 + 0.08 * (seconds * 3.0).sin()})")
+    brush.stroke(pen, 0.08, "#f2541b")
+    brush.stroke(pen, 0.03, "#ffd45e")
+    pen.restore()
+  }
+}
+
+fn trace_rims(pen: Pen, tiles: [Tile]) {
+  pen.begin_path()
+  for tile in tiles { brush.trace_hexagon(pen, top(tile), 0.87) }
 }
 
 fn paint_glow(pen: Pen, middle: Point, strength: F64) {
