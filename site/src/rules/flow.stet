@@ -88,6 +88,9 @@ pub fn after_lift(tiles: [Tile], flow: [Int], target: Int) -> List<Int> {
   claim every index in result { flow.has(index) and index != target }
   claim has_no_tile_twice(result)
   claim lava_in(tiles, result) <= lava_in(tiles, flow)
+  claim if flow.has(target) {
+    lava_in(tiles, result) + lava_in(tiles, [target]) <= lava_in(tiles, flow)
+  }
 
   // No lava that's still fed is thrown away.
   claim every index in flow {
@@ -104,6 +107,10 @@ pub fn after_lift(tiles: [Tile], flow: [Int], target: Int) -> List<Int> {
     invariant has_no_tile_twice(kept) and has_no_tile_twice(waiting)
     invariant every index in waiting { not kept.has(index) }
     invariant lava_in(tiles, kept) + lava_in(tiles, waiting) <= lava_in(tiles, flow)
+    invariant if flow.has(target) {
+      lava_in(tiles, kept) + lava_in(tiles, waiting) + lava_in(tiles, [target])
+        <= lava_in(tiles, flow)
+    }
 
     kept.push(waiting.remove(at))
   }
@@ -114,5 +121,21 @@ pub fn after_lift(tiles: [Tile], flow: [Int], target: Int) -> List<Int> {
 // What lava still reaches once the tile at `from` has moved to `to`. The new tile goes in first,
 // since it may feed what the old one did.
 pub fn after_move(tiles: [Tile], flow: [Int], from: Int, to: Int) -> List<Int> {
+  proved require runs_from_vent(tiles, flow) and has_no_tile_twice(flow)
+  proved require flow.has(from) and from != flow[0]
+  proved require 0 <= to < tiles.size and not flow.has(to) and is_fed(tiles, flow, to)
+
+  claim runs_from_vent(tiles, result) and result[0] == flow[0] and has_no_tile_twice(result)
+  claim every index in result { index == to or (flow.has(index) and index != from) }
+  claim lava_in(tiles, result) + lava_in(tiles, [from])
+    <= lava_in(tiles, flow) + lava_for(tiles[to])
+
+  // A tile is left out only if no lava feeds it.
+  claim every source in result {
+    (if feeds(tiles[source], tiles[to]) { result.has(to) }) and every index in flow {
+      if index != from and feeds(tiles[source], tiles[index]) { result.has(index) }
+    }
+  }
+
   after_lift(tiles, flow + [to], from)
 }

@@ -23,6 +23,7 @@ pub type Game {
   claim @tiles.size == @first_tiles.size and @history.size <= @supplies.size
   claim runs_from_vent(@tiles, @flow)
   claim has_no_tile_twice(@flow)
+  claim every index in @flow { @poured.has(index) == (index != @flow[0]) }
   claim every index in @flow { @tiles[index].height() <= @tiles[@flow[0]].height() }
   claim lava_in(@tiles, @flow) <= (@supplies.get(@history.size) else 0)
   claim every i, tile in @tiles {
@@ -100,7 +101,32 @@ pub fn Game.openings(self) -> List<Int> {
 }
 
 // The molten tile that was laid or moved most recently.
-pub fn Game.last_tile(self) -> Int? { @poured.last_where(index => @flow.has(index)) }
+pub fn Game.last_tile(self) -> Int? {
+  claim (result is none) == (@flow.size == 1)
+  claim if result is some(last) { @flow.has(last) and last != @flow[0] }
+  claim every at, index in @poured {
+    if @flow.has(index) {
+      any later in at..@poured.size { result == @poured[later] }
+    }
+  }
+
+  @poured.last_where(index => @flow.has(index))
+}
+
+// The last tile may move to one that the flow feeds and can't pay for, if that frees enough lava,
+// and lava then reaches the new tile and all the others.
+pub spec fn may_move(game: Game, target: Int) -> Bool {
+  game.last_tile() is some(last)
+    and 0 <= target < game.tiles.size
+    and not game.flow.has(target)
+    and (any source in game.flow { flow.feeds(game.tiles[source], game.tiles[target]) })
+    and game.lava_left() < lava_for(game.tiles[target])
+    and lava_for(game.tiles[target]) <= game.lava_left() + lava_in(game.tiles, [last])
+    and after_move(game.tiles, game.flow, last, target).has(target)
+    and every index in game.flow {
+      index == last or after_move(game.tiles, game.flow, last, target).has(index)
+    }
+}
 
 // Whether the flow could run onto this tile, if only there were more lava.
 pub fn Game.lacks_lava_for(self, target: Int) -> Bool { @obstacle(target) == :too_little_lava }
@@ -118,11 +144,16 @@ pub fn Game.obstacle_to_move(self, target: Int) -> Obstacle? {
 }
 
 fn Game.can_move_to(self, target: Int) -> Bool {
+  claim result == may_move(self, target)
+
   @lacks_lava_for(target) and @obstacle_to_move(target) is none
 }
 
 // The tiles that the last one could move to.
 pub fn Game.landings(self) -> List<Int> {
+  claim every target: Int { result.has(target) == may_move(self, target) }
+  claim every target in result { not may_lay(self, target) }
+
   List.filled_by(@tiles.size, index => index).filter(index => @can_move_to(index))
 }
 
@@ -138,6 +169,8 @@ pub fn Game.lay(edit self, target: Int) -> Bool {
   claim result == may_lay(before, target)
   claim if before.is_over() { not result }
   claim @flow == if result { before.flow + [target] } else { before.flow }
+  claim @poured == if result { before.poured + [target] } else { before.poured }
+  claim if result { @last_tile() == target }
   claim @tiles == before.tiles and @history == before.history
 
   if @obstacle(target) is not none { return false }
@@ -157,7 +190,7 @@ pub fn Game.lift(edit self, target: Int) -> Bool {
     identical(self, before)
   }
 
-  claim @tiles == before.tiles and @history == before.history
+  claim @tiles == before.tiles and @history == before.history and @poured == before.poured
 
   if target == @flow[0] or not @flow.has(target) { return false }
   @flow = after_lift(@tiles, @flow, target)
@@ -167,6 +200,24 @@ pub fn Game.lift(edit self, target: Int) -> Bool {
 // Moves the last tile to one that there's too little lava left for. Returns false, and changes
 // nothing, if it can't go there.
 pub fn Game.move_last(edit self, target: Int) -> Bool {
+  spec before = old self
+  claim result == may_move(before, target)
+  claim if result {
+    @poured == before.poured + [target] and @last_tile() == target
+  } else {
+    identical(self, before)
+  }
+
+  // No other lava comes or goes, and the tile that it leaves is as it was.
+  claim if result {
+    every index: Int {
+      @flow.has(index)
+        == (index == target or (before.flow.has(index) and before.last_tile() != index))
+    }
+  }
+
+  claim @tiles == before.tiles and @history == before.history
+
   last = @last_tile() else return false
   if not @can_move_to(target) { return false }
   @flow = after_move(@tiles, @flow, last, target)

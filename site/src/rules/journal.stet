@@ -2,7 +2,7 @@
 // so that neither Undo nor a doctored save can make an island that breaks the rules.
 import json { Json }
 import ./flow { after_lift }
-import ./game { Game, may_lay }
+import ./game { Game, may_lay, may_move }
 import ./terrain
 
 pub type Move = lay(Int) | lift(Int) | move_last(Int) | harden | sleep
@@ -18,7 +18,7 @@ fn make(edit game: Game, move: Move) -> Bool {
   claim result == match move {
     :lay(target) => may_lay(before, target)
     :lift(target) => before.flow.has(target) and target != before.flow[0]
-    :move_last(target) => before.landings().has(target)
+    :move_last(target) => may_move(before, target)
     :harden => before.can_harden()
     :sleep => not before.is_over()
   }
@@ -30,7 +30,12 @@ fn make(edit game: Game, move: Move) -> Bool {
       :lay(target) => game.history == before.history and game.flow == before.flow + [target]
       :lift(target) => game.history == before.history
         and game.flow == after_lift(before.tiles, before.flow, target)
-      :move_last(target) => game.history == before.history and game.last_tile() == target
+      :move_last(target) => game.history == before.history
+        and game.last_tile() == target
+        and every index: Int {
+          game.flow.has(index)
+            == (index == target or (before.flow.has(index) and before.last_tile() != index))
+        }
       :harden => game.history == before.history + [before.flow] and game.flow == [before.flow[0]]
       :sleep => game.history == before.history + [List<Int>()] and game.flow == [before.flow[0]]
     }
