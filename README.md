@@ -18,6 +18,7 @@ It's written in Stet, whose pages are experimental, and it has only been tried i
   lost. You can also sleep through a turn.
 - A finger lays its first tile when it leaves that tile or the screen, so a pinch only zooms.
 - Pick a molten tile to lift it. It takes with it just the tiles that lava can no longer reach.
+- When the lava runs short, pick hollow embers to move your last tile there.
 - You can undo any move, one at a time, across turns and reloads. A lift is one move, and a pick
   that changes nothing is none. Holding Ctrl+Z stops at the start of a turn: to undo the end of one
   takes a fresh press, or the button.
@@ -131,6 +132,8 @@ These are **proved**, for any island and any moves, in site/src/rules/.
 | A tile can be laid if, and only if, it isn't molten, the flow can run onto it, and there's enough lava left. Just those tiles are listed for embers. Land takes 1 lava, and the sea its depth. | `Game.lay`, `Game.openings`, `Game.lava_left` |
 | A way that's found for a drag runs from the flow to its target, never uphill, and there's lava for all of it. Apart from the target, it has only tiles from the list of those crossed, and no old forest. A tile that a click could lay needs no others. | `way_to` |
 | Any molten tile but the vent can be lifted. The flow is then exactly the remaining tiles that lava can reach from the vent without running uphill. | `Game.lift`, `after_lift` |
+| The last tile is the molten one that lava was put on most recently. It's never the vent, and there is one whenever any other tile is molten. | `Game.last_tile` |
+| The last tile can move to a tile if, and only if, the flow could run onto it but for the lava left, the move frees enough, and lava then reaches it and all the rest. Just those tiles are listed for hollow embers, and none of them can be laid. The new tile is then molten and the last, the old one isn't molten, and no other tile changes. | `Game.move_last`, `Game.landings`, `after_move` |
 | A flow hardens if, and only if, it has reached the sea and the game isn't over. The next turn starts with only the vent molten, and only its own lava. | `Game.harden`, `Game.sleep` |
 | Land is never lost, and only lava makes more. It makes land of height 1 from the sea, and raises any land but the crater by one step. Lava kills all that it covers, and nothing else. Old forest never comes back. | `after_turn` |
 | When a turn ends, a plant arrives just where it's next in order, on spared land outside the crater, if the rock is old enough and a parent that survived the flow is in range. | `after_turn`, `is_due` |
@@ -138,7 +141,7 @@ These are **proved**, for any island and any moves, in site/src/rules/.
 | Each tile's age is exactly the turns since it was last covered. One that you've never covered counts on from the age that it began with. | `Game` |
 | No move changes the island that you began with, the lava that each turn brings, or a turn that's over. Looking back gives the island as it really stood. | `Game`, `Game.tiles_after` |
 | A move gets into the journal just when the rules allow it, which is just when it changes the game. Each kind of move does its own job. The journal then plays as the game with that move made, and one Undo gives both exactly as they were before it. | `make`, `add_writes_down`, `undo_takes_back` |
-| The Undo of a held key takes back a last move that laid or lifted a tile, and never one that ended a turn. | `Journal.undo_in_turn` |
+| The Undo of a held key takes back a last move that laid, lifted or moved a tile, and never one that ended a turn. | `Journal.undo_in_turn` |
 | An island's score is as described above, both for each prize and in total. | `score.count`, `score.total` |
 | The outlook comes true. Harden the flow, or sleep if it can't harden, and then only sleep: the island after every turn, and the final score, are just as it gave them. So are those of sleeping now, which a flow is compared with. | `comes_true` |
 | A plant's arrival is the first turn of the outlook at whose end the tile has it, and there's none only if it never does. | `Outlook.arrival` |
@@ -160,7 +163,10 @@ These are **only tested**:
 - That a saved game opens as it was, by one whole game on island 2027, in the rules and on the page.
   Random journals, as in a doctored save, open without a panic.
 - An island's first plants, and that its first flow can spare the forest.
-- The reason that's given for a refusal.
+- The reason that's given for a refusal. For a last tile that can't move, that's compared with a slow
+  model, as is where it can go.
+- That a click, a tap or Enter on hollow embers moves the last tile, and that a drag, a pinch or an
+  interrupted press doesn't. That one Undo puts it back after a reload, or in another tab.
 - That a drag's way is found whenever there is one, and has the fewest tiles. That, and whole drags
   on the page by mouse and by finger, are compared with a slow model.
 - That a drag goes only by the tile that shows, and that a dialog ends it.
@@ -171,11 +177,13 @@ These are **only tested**:
   `play.look_ahead` never reaches storage.
 - That presses, drags and keys do the same in Future as in Island.
 - That a press on the volcano never changes the flow, that the pointer never reaches through a tile,
-  and that all of an ember picks its tile.
+  and that all of an ember, hollow or not, picks its tile.
 - Saving, also from two tabs, the notice of a damaged save, the buttons, the rest of the pointer, the
   keys and what the page shows. The picture is checked at a few pixels.
 - That the charts give each tile of land its true height and age, faintly behind a ridge. The tests
   read the text that's sent to be painted, and measure four of the numbers on the canvas.
+- That the hollow embers and the last tile's ring are painted, and that a rim is faint behind a
+  ridge, each at a few pixels.
 - That the view buttons and "Look ahead" cover no tile of a new island, in 70 sizes of window.
 - That a pinch changes nothing, and that Enter twice on any control doesn't lose the game.
 - That lava sounds deeper as it runs down, and that no tone is sent while the page is muted, or
