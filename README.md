@@ -124,34 +124,36 @@ still stops at a rise, or at a forest that it only grazes. Steer round those, or
 
 ## The rules that it keeps
 
-These are **proved**, for any island and any moves, in site/src/rules/.
+These are **proved**, for any island and any moves, in site/src/rules/. The **journal** is the list
+of your moves, which is all that's saved of a game besides its island's number.
 
 | Rule | Where |
 |-|-|
 | Lava never runs uphill, and every flow connects to the vent. A flow starts there, and each later tile touches an earlier one that's at least as high. The sea counts as level, whatever its depth. No flow has a tile twice, or more lava than its turn brought. All this holds for each past flow too, on the island as it stood then. | `Game`, `feeds` |
-| A tile can be laid if, and only if, it isn't molten, the flow can run onto it, and there's enough lava left. Just those tiles are listed for embers. Land takes 1 lava, and the sea its depth. | `Game.lay`, `Game.openings`, `Game.lava_left` |
-| A way that's found for a drag runs from the flow to its target, never uphill, and there's lava for all of it. Apart from the target, it has only tiles from the list of those crossed, and no old forest. A tile that a click could lay needs no others. | `way_to` |
+| A tile can be laid if, and only if, it isn't molten, the flow can run onto it, and there's enough lava left. The rules give embers to just those tiles. Land takes 1 lava, and the sea its depth. | `Game.lay`, `Game.openings`, `Game.lava_left` |
+| Any way that's found for a drag runs from the flow to the tile that it aims at, never uphill, and there's lava for all of it. The tiles before that one were all crossed, and none is old forest. If a click could lay the tile, the way is that tile alone. Finding a longer way is only tested. | `way_to` |
 | Any molten tile but the vent can be lifted. The flow is then exactly the remaining tiles that lava can reach from the vent without running uphill. | `Game.lift`, `after_lift` |
 | The last tile is the molten one that lava was put on most recently. It's never the vent, and there is one whenever any other tile is molten. | `Game.last_tile` |
-| The last tile can move to a tile if, and only if, the flow could run onto it but for the lava left, the move frees enough, and lava then reaches it and all the rest. Just those tiles are listed for hollow embers, and none of them can be laid. The new tile is then molten and the last, the old one isn't molten, and no other tile changes. | `Game.move_last`, `Game.landings`, `after_move` |
+| The last tile can move to another if, and only if, three things hold: only a lack of lava keeps the flow off that tile, the move frees enough, and lava then reaches every molten tile, the new one too. The rules give hollow embers to just those tiles, and none of them can simply be laid. | `Game.move_last`, `Game.landings`, `after_move` |
+| After that move, the new tile is molten, and is the last tile. The one that it left is as it was before, and no other tile changes. | `Game.move_last` |
 | A flow hardens if, and only if, it has reached the sea and the game isn't over. The next turn starts with only the vent molten, and only its own lava. | `Game.harden`, `Game.sleep` |
 | Land is never lost, and only lava makes more. It makes land of height 1 from the sea, and raises any land but the crater by one step. Lava kills all that it covers, and nothing else. Old forest never comes back. | `after_turn` |
 | When a turn ends, a plant arrives just where it's next in order, on spared land outside the crater, if the rock is old enough and a parent that survived the flow is in range. | `after_turn`, `is_due` |
 | The ages and ranges are those in the table above, and a distance is the fewest steps from one tile to the other. | tile.stet, hex.stet |
 | Each tile's age is exactly the turns since it was last covered. One that you've never covered counts on from the age that it began with. | `Game` |
 | No move changes the island that you began with, the lava that each turn brings, or a turn that's over. Looking back gives the island as it really stood. | `Game`, `Game.tiles_after` |
-| A move gets into the journal just when the rules allow it, which is just when it changes the game. Each kind of move does its own job. The journal then plays as the game with that move made, and one Undo gives both exactly as they were before it. | `make`, `add_writes_down`, `undo_takes_back` |
-| The Undo of a held key takes back a last move that laid, lifted or moved a tile, and never one that ended a turn. | `Journal.undo_in_turn` |
+| A move that the rules allow always changes the game, as the rows above say, and is added to the journal. One that they refuse changes neither. Replaying the journal gives the game with that move made, and one Undo puts both back exactly. | `make`, `add_writes_down`, `undo_takes_back` |
+| The Undo that stops at the start of a turn takes back the latest move if that laid, lifted or moved a tile, and never if it ended a turn. That a held Ctrl+Z uses this Undo for its repeats is only tested. | `Journal.undo_in_turn` |
 | An island's score is as described above, both for each prize and in total. | `score.count`, `score.total` |
-| The outlook comes true. Harden the flow, or sleep if it can't harden, and then only sleep: the island after every turn, and the final score, are just as it gave them. So are those of sleeping now, which a flow is compared with. | `comes_true` |
-| A plant's arrival is the first turn of the outlook at whose end the tile has it, and there's none only if it never does. | `Outlook.arrival` |
-| The tiles set back are just the spared ones that are at an earlier stage than in the outlook that they're compared with, each counted once. | `Outlook.set_back` |
+| The outlook comes true. Harden the flow, or sleep if it can't harden, and then only sleep: the island after every turn, and the final score, are just as it gave them. The same goes for the outlook of sleeping now, which a flow is compared with. | `comes_true` |
+| The turn that the outlook gives for a plant is the first at whose end the tile has it. It gives no turn only if the plant doesn't arrive before the game ends. | `Outlook.arrival` |
+| A tile is set back if, and only if, the flow spares it, but it's at an earlier stage than in the outlook that the flow is compared with. Each is counted once. | `Outlook.set_back` |
 
 **Where the proofs stop:**
 
-- A proof covers the calls that return, so it doesn't rule out a panic.
-- They take the first island as given, with its plants and its supplies of lava.
-- The journal's are for moves that are added one at a time, as the page adds them.
+- They don't rule out a panic, which is an error that stops a move or a view partway.
+- They take a new island as given, with its plants, its number of turns and the lava for each.
+- Those about the journal are for moves that are added one at a time, as the page adds them.
 - None is about the page: which move a press or a key makes, which tiles a drag crosses or aims
   at, what's saved, or what's shown.
 
@@ -176,8 +178,8 @@ These are **only tested**:
 - That looking ahead changes no game, save or best score. The compiler also checks that
   `play.look_ahead` never reaches storage.
 - That presses, drags and keys do the same in Future as in Island.
-- That a press on the volcano never changes the flow, that the pointer never reaches through a tile,
-  and that all of an ember, hollow or not, picks its tile.
+- That a press on the volcano leaves the flow alone, where no ember is drawn over it. That the
+  pointer never reaches through a tile, and that all of an ember, hollow or not, picks its tile.
 - Saving, also from two tabs, the notice of a damaged save, the buttons, the rest of the pointer, the
   keys and what the page shows. The picture is checked at a few pixels.
 - That the charts give each tile of land its true height and age, faintly behind a ridge. The tests
