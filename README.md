@@ -7,7 +7,7 @@ what's there, so spare the pockets of old forest: every tree has to come from th
 It's written in Stet, whose pages are experimental, and it has only been tried in Chromium.
 
     stet run --watch    # serves it, and prints the address; needs Node 22.15 or later
-    stet test           # the page tests need Chromium
+    stet test --scripts # the page tests and the scripts in test/ need Chromium
     stet prove
     stet release        # writes the site to site/dist
 
@@ -105,6 +105,8 @@ from any tab. Looking ahead is no move, and nothing about it is saved.
 
 ### What a drag lays
 
+- A drag goes by every position that the browser recorded, and straight from each to the next. So
+  the same path lays the same tiles, however slow the device is.
 - A drag **aims** at a tile when it passes near its middle, within 0.3 of a tile's width. Passing
   over the tile's own ember counts too, except on old forest.
 - If lava can't run onto that tile yet, the drag first lays the **fewest tiles** that would let it.
@@ -118,9 +120,13 @@ from any tab. Looking ahead is no move, and nothing about it is saved.
   needs a press of its own.
 - Opening a dialog ends a drag. If a finger was still on its first tile, that one is laid.
 
-**The limit of this rule** is that a drag can't show just what you meant. It may lay a tile that you
+**The limit of this rule** is that a drag can't show just what you meant. It has only the positions
+that the browser recorded, so it cuts across any bend between two of them. It may lay a tile that you
 only clipped, or leave out one that you meant. It never looks for a way round, so a straight drag
 still stops at a rise, or at a forest that it only grazes. Steer round those, or pick the embers.
+
+A browser that keeps those positions from the page, as Chromium does over plain HTTP from another
+computer, gives it just one for each frame. So serve the site by HTTPS.
 
 ## The rules that it keeps
 
@@ -171,6 +177,8 @@ These are **only tested**:
   interrupted press doesn't. That one Undo puts it back after a reload, or in another tab.
 - That a drag's way is found whenever there is one, and has the fewest tiles. That, and whole drags
   on the page by mouse and by finger, are compared with a slow model.
+- That the same path lays the same tiles on a page that's too busy to listen, for 20 random paths,
+  and that two quick drags spare the forest with the processor slowed four and six times.
 - That a drag goes only by the tile that shows, and that a dialog ends it.
 - The score's forecast, the ranks, the best score and the field notes. That includes which plants a
   timetable lists, and the reason that ends it, which are compared with games that are played out.

@@ -17,6 +17,8 @@ data Stroke {
   can_pour: Bool,
   // Whether the last tile could move there when the press began.
   is_on_landing: Bool,
+  // Where in the window the pointer was last heard.
+  position: Point,
   // Where the pointer has been since it last poured.
   trail: List<Point>,
   crossed: List<Int> = [],
@@ -44,13 +46,30 @@ live scene = Scene {
 // work out the future for each tile that it lays.
 live picture = Scene { ..@scene, future: future.shown }
 
-fn point_of(event: PointerEvent) -> Point {
-  Camera { width: event.width, height: event.height }.to_picture(Point { x: event.x, y: event.y })
+fn position_of(event: PointerEvent) -> Point { Point(event.client_x, event.client_y) }
+
+// A page that's busy hears one event for several positions. This gives them all, oldest first.
+fn recorded_positions(event: PointerEvent) -> List<Point> {
+  recorded = coalesced_events(event) else []
+  if recorded.is_empty() { return [position_of(event)] }
+  recorded.map(it => Point(it.client_x, it.client_y))
+}
+
+// A browser only offers these to a page that's served securely.
+fn coalesced_events(event: PointerEvent) -> List<browser.PointerEvent>? {
+  original = try (try browser.event_of(event.handle)).as<browser.PointerEvent>()
+  if original.supports("getCoalescedEvents") { original.get_coalesced_events() } else { none }
+}
+
+// The point of the picture that's at this position in the window, at the time of the event.
+fn point_of(position: Point, event: PointerEvent) -> Point {
+  on_canvas = position.moved(event.x - event.client_x, event.y - event.client_y)
+  Camera { width: event.width, height: event.height }.to_picture(on_canvas)
 }
 
 fn press(event: PointerEvent) {
   if event.button != 0 { return }
-  at = point_of(event)
+  at = point_of(position_of(event), event)
   play.point_at(aim.tile_at(@scene, at))
   is_second_finger = event.touch and @stroke is not none
   can_pour = play.pointed is not none and not is_second_finger
@@ -60,6 +79,7 @@ fn press(event: PointerEvent) {
     to_pick: play.pointed,
     can_pour,
     is_on_landing,
+    position: position_of(event),
     trail: [at],
   }
 
@@ -70,10 +90,15 @@ fn press(event: PointerEvent) {
 }
 
 fn move(event: PointerEvent) {
-  at = point_of(event)
+  for position in recorded_positions(event) { move_to(position, event) }
+}
+
+fn move_to(position: Point, event: PointerEvent) {
+  at = point_of(position, event)
   play.point_at(aim.tile_at(@scene, at))
   var held = @stroke else return
   if held.pointer != event.id { return }
+  held.position = position
   held.trail.push(at)
   if held.to_pick is none or held.to_pick != play.pointed {
     if held.can_pour {
@@ -121,6 +146,11 @@ fn pour_at(edit held: Stroke, point: Point) {
 }
 
 fn release(event: PointerEvent) {
+  // The pointer may have gone further since its last move.
+  if @stroke is some(held) and held.pointer == event.id and held.position != position_of(event) {
+    move_to(position_of(event), event)
+  }
+
   held = @stroke else return
   if held.pointer != event.id { return }
   @stroke = none

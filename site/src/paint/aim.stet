@@ -25,8 +25,8 @@ pub fn target_at(scene: Scene, point: Point) -> Int? {
   if is_near or is_on_ember { index } else { none }
 }
 
-// A quick drag skips over tiles between two events, so this gives points on the line between them,
-// up to `to`. They crowd in wherever the tile changes, to catch a corner that's only clipped.
+// A quick drag skips over tiles between two positions, so this gives points on the line between
+// them, up to `to`. They crowd in wherever the tile changes, to catch a corner that's only clipped.
 pub fn points_along(tiles: [Tile], from: Point, to: Point) -> List<Point> {
   is_same_tile = camera.tile_at(tiles, from) == camera.tile_at(tiles, to)
   if from.distance(to) <= (if is_same_tile { 0.04 } else { 0.001 }) { return [to] }
