@@ -1,9 +1,11 @@
 // What ends a press or a drag that's still held, and what leaves it going.
 import ./player {
-  Hand, drag, east, full_flow, laid, lava_left, lays, let_go, open_after, pick, press_at, slide_to,
-  top_of, words,
+  Hand, drag, east, full_flow, laid, lava_left, lays, let_go, open_after, pick, press_at, sleeps,
+  slide_to, top_of, words,
 }
-import test_tabs
+import json
+import test_tabs { BrowserTab, css }
+import ./rules/journal { Journal, Move }
 
 with test_tabs
 
@@ -63,4 +65,79 @@ test "a press goes on after a Ctrl+Z with nothing to take back" {
   tab.press("ctrl+z")
   let_go(tab, :finger)
   expect laid(tab) == [(1, 0)]
+}
+
+fn store(tab: BrowserTab, moves: [Move]) {
+  tab.store(:local, "journal", json.encode(Journal { island: 1, moves }))
+}
+
+type Interruption = keys(List<Text>) | button(Text) | other_tab(List<Move>)
+
+fn interrupt(tab: BrowserTab, interruption: Interruption) {
+  match interruption {
+    :keys(keys) => for key in keys { tab.press(key) }
+    :button(label) => tab.press_in(label, "enter")
+    :other_tab(moves) => store(tab, moves)
+  }
+}
+
+test "once a turn ends or a move is undone, by any means, a press that's held changes nothing" {
+  set_time_limit(3m)
+  moves = lays(full_flow[..6])
+  interruption = each(
+    Interruption.keys(["h"]),
+    Interruption.keys(["s"]),
+    Interruption.keys(["ctrl+z"]),
+    Interruption.keys(["s", "ctrl+z"]),
+    Interruption.button("Let it harden"),
+    Interruption.button("Sleep"),
+    Interruption.button("Undo"),
+    Interruption.other_tab(moves + [Move.harden]),
+    Interruption.other_tab(moves[..5].list()),
+  )
+  tab = open_after([])
+  tab.resize(360, 640)  // It paints faster.
+
+  // The presses are on the vent, on lava, on an ember and on hollow embers. Some end where they
+  // began, and one is a drag already.
+  presses: List<(List<(Int, Int)>, List<(Int, Int)>)> = [
+    ([(0, 0)], [(-1, 0)]),
+    ([(1, 0)], []),
+    ([(-1, 0)], []),
+    ([(5, -1)], []),
+    ([(0, 0), (1, 0)], [(1, -1)]),
+  ]
+  for hand in Hand.all {
+    for (before, after) in presses {
+      store(tab, moves)
+      press_at(tab, hand, top_of(tab, before[0].0, before[0].1))
+      for (q, r) in before[1..] { slide_to(tab, hand, top_of(tab, q, r)) }
+      interrupt(tab, interruption)
+      (save, advice) = (tab.stored(:local, "journal"), words(tab, ".advice"))
+      for (q, r) in after { slide_to(tab, hand, top_of(tab, q, r)) }
+      let_go(tab, hand)
+      expect tab.stored(:local, "journal") == save and words(tab, ".advice") == advice
+    }
+  }
+}
+
+test "a press that's held while a finished game resumes lays nothing" {
+  (tab, hand) = (open_after(sleeps(14)), each(Hand.mouse, Hand.finger))
+  press_at(tab, hand, top_of(tab, 0, 0))
+  tab.press_in("Undo", "enter")
+  slide_to(tab, hand, top_of(tab, 4, 0))
+  let_go(tab, hand)
+  expect laid(tab) == [] and lava_left(tab) == "13 of 13"
+}
+
+test "a finger that's held through S still makes the next one a pinch" {
+  tab = open_after([])
+  (vent, ember) = (top_of(tab, 0, 0), top_of(tab, 1, 0).moved(26.0, 0.0))
+  press_at(tab, :finger, vent)
+  tab.press("s")
+  tab.finger_down(css("#island"), ember.x, ember.y, finger: 2)
+  tab.finger_move(css("#island"), ember.x + 60.0, ember.y, finger: 2)
+  tab.finger_up()
+  tab.finger_up(finger: 2)
+  expect lava_left(tab) == "7 of 7"
 }
