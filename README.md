@@ -119,6 +119,9 @@ from any tab. Looking ahead is no move, and nothing about it is saved.
 - A drag goes only by the tile that shows. An ember that's drawn on another tile, or on the volcano,
   needs a press of its own.
 - Opening a dialog ends a drag. If a finger was still on its first tile, that one is laid.
+- Hardening, sleeping or undoing, in any tab, calls off a press or a drag that's held. It then lays,
+  lifts and moves nothing more, not even a finger's first tile. Changing the view leaves it going, as
+  does an H that can't harden, or a Ctrl+Z that takes nothing back.
 
 **The limit of this rule** is that a drag can't show just what you meant. It has only the positions
 that the browser recorded, so it cuts across any bend between two of them. It may lay a tile that you
@@ -180,6 +183,8 @@ These are **only tested**:
 - That the same path lays the same tiles on a page that's too busy to listen, for 20 random paths,
   and that two quick drags spare the forest with the processor slowed four and six times.
 - That a drag goes only by the tile that shows, and that a dialog ends it.
+- That a held press changes nothing once a turn has ended or a move is undone, by a key, a button or
+  another tab.
 - The score's forecast, the ranks, the best score and the field notes. That includes which plants a
   timetable lists, and the reason that ends it, which are compared with games that are played out.
 - That the page shows the right outlook, at the slider's turn, and how the slider moves.

@@ -13,6 +13,7 @@ live saved = storage.slot("journal", Journal { island: 1 })
 live record = storage.slot("best-score", 0)
 
 pub live best_score = @record.value
+pub live journal = @saved.value
 pub live island = @saved.value.island
 pub live game = @saved.value.replay()
 pub live can_undo = not @saved.value.moves.is_empty()

@@ -28,6 +28,22 @@ data Stroke {
 
 var stroke: Stroke? = none
 
+// The journal as follow_game last saw it.
+var followed = play.journal
+
+// The end of a turn or an Undo calls off a press, whichever key, button or tab it came from.
+task follow_game {
+  restart on play.journal
+
+  if not play.journal.carries_on(@followed) { call_off() }
+  @followed = play.journal
+}
+
+// The press does nothing more, but it's still held, so another finger would make a pinch.
+fn call_off() {
+  if @stroke is some(held) { @stroke = Stroke { ..held, to_pick: none, can_pour: false } }
+}
+
 live openings = play.game.openings()
 live landings = play.game.landings()
 
@@ -156,7 +172,7 @@ fn release(event: PointerEvent) {
   @stroke = none
   target = held.to_pick else return
 
-  // Undo or another tab can change the game under a press, which wasn't meant to move a tile.
+  // Enter or another tab can change the game under a press, which wasn't meant to move a tile.
   if @landings.has(target) and not held.is_on_landing {
     play.lay(target)
   } else {

@@ -106,6 +106,13 @@ pub fn Journal.is_begun_since(self, earlier: Journal) -> Bool {
   @island != earlier.island or (@moves.is_empty() and earlier.moves.size > 1)
 }
 
+// Whether this is the earlier game, with nothing undone and no turn ended since.
+pub fn Journal.carries_on(self, earlier: Journal) -> Bool {
+  @island == earlier.island
+    and @moves.starts_with(earlier.moves)
+    and @moves[earlier.moves.size..].all(move => move is not :harden | :sleep)
+}
+
 // A move is written down just when it changes the game, and the journal then plays as the game with
 // that move made. Only the prover needs this.
 pub fn add_writes_down(before: Journal, move: Move) -> Bool {
