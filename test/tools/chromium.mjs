@@ -92,6 +92,17 @@ class Tab {
     return this.send("Emulation.setDeviceMetricsOverride", { width, height, deviceScaleFactor, mobile: false });
   }
 
+  // Sets the media features, as in { "forced-colors": "active" }, and resets the others.
+  setMedia(media) {
+    const features = Object.entries(media).map(([name, value]) => ({ name, value }));
+    return this.send("Emulation.setEmulatedMedia", { features });
+  }
+
+  async press(key) {
+    for (const type of ["keyDown", "keyUp"]) await this.send("Input.dispatchKeyEvent", { type, key });
+    await this.settle();
+  }
+
   // Opens a new game on island 1.
   async begin() {
     await this.send("Storage.clearDataForOrigin", { origin: this.address, storageTypes: "local_storage" });
