@@ -44,4 +44,12 @@ await withTab(flags, async tab => {
   // The waves, the smoke and the wildlife move.
   console.log("Island, in motion");
   await expectToComeBack(tab, 0.05);
+
+  await tab.setMedia({ "prefers-reduced-motion": "reduce" });
+  for (const view of ["Island", "Heights", "Ages", "Future", "Ferns"]) {
+    console.log(`${view}, with less motion`);
+    await tab.run(view => [...document.querySelectorAll("button")].find(it => it.textContent == view).click(), view);
+    await tab.settle();
+    await expectToComeBack(tab, 0.001);
+  }
 });
