@@ -199,6 +199,8 @@ These are **only tested**:
   read the text that's sent to be painted, and measure four of the numbers on the canvas.
 - That the hollow embers and the last tile's ring are painted, and that a rim is faint behind a
   ridge, each at a few pixels.
+- That the island and the guide's pictures come back by themselves, in every view, when Chromium's
+  graphics are crashed.
 - That the view buttons and "Look ahead" cover no tile of a new island, in 70 sizes of window.
 - That a pinch changes nothing, and that Enter twice on any control doesn't lose the game.
 - That lava sounds deeper as it runs down, and that no tone is sent while the page is muted, or

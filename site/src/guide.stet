@@ -33,9 +33,15 @@ view Plant(plant: Cover) {
     width="120"
     height="128"
     aria-hidden="true"
-    on.mount={paint_specimen(element, plant)}
+    on.mount={keep_painted(element, plant)}
   ></canvas>
   <b>{plant.label}</b>
+}
+
+// A canvas comes back blank when the browser restarts its graphics.
+fn keep_painted(canvas: HTMLCanvasElement, plant: Cover) {
+  paint_specimen(canvas, plant)
+  canvas.on_contextrestored(_ => paint_specimen(canvas, plant))
 }
 
 fn paint_specimen(canvas: HTMLCanvasElement, plant: Cover) {

@@ -22,14 +22,19 @@ pub type Painter {
 
 pub fn Painter.new(canvas: HTMLCanvasElement) -> Painter? {
   pen = try canvas.get_context("2d")
-  Painter { pen, land_pen: try document.create_element("canvas").get_context("2d") }
+  land_canvas = document.create_element("canvas")
+
+  // A canvas comes back blank when the browser restarts its graphics. One that's the wrong size is
+  // painted again in the next frame.
+  land_canvas.on_contextrestored(_ => land_canvas.width = 0)
+  Painter { pen, land_pen: try land_canvas.get_context("2d") }
 }
 
 // Paints one frame. With no time, for someone who prefers less motion, the picture is a still.
 pub fn Painter.paint(edit self, scene: Scene, time: F64?) {
   width = pixels(@pen.canvas.client_width)
   height = pixels(@pen.canvas.client_height)
-  is_resized = (width, height) != (@pen.canvas.width, @pen.canvas.height)
+  is_resized = (width, height) != (@land_pen.canvas.width, @land_pen.canvas.height)
   if is_resized or @passage is not none or not scene.has_same_land(@scene) {
     @follow(scene, time)
     wipe(@land_pen, width, height)
