@@ -62,7 +62,15 @@ await withTab([], async tab => {
     await tab.setMedia({ "forced-colors": "active", "prefers-color-scheme": theme });
     await tab.begin();
     await expectToStandOut(tab, "Island");
-    await click(tab, (await buttonsOf(tab)).find(button => button.name == "Ferns"));
-    await expectToStandOut(tab, "Ferns");
+    const buttons = await buttonsOf(tab);
+    assert.ok(buttons.some(button => button.name == "Ferns"));
+    for (const button of buttons) {
+      await click(tab, button);
+      await expectToStandOut(tab, button.name);
+
+      // It may look different once the pointer has left it.
+      await tab.send("Input.dispatchMouseEvent", { type: "mouseMoved", x: 0, y: 0 });
+      await expectToStandOut(tab, button.name);
+    }
   }
 });
