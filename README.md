@@ -201,6 +201,7 @@ These are **only tested**:
   ridge, each at a few pixels.
 - That the island and the guide's pictures come back by themselves, in every view, when Chromium's
   graphics are crashed.
+- That each chosen button can be read, and stands out, in Chromium's two high-contrast themes.
 - That the view buttons and "Look ahead" cover no tile of a new island, in 70 sizes of window.
 - That a pinch changes nothing, and that Enter twice on any control doesn't lose the game.
 - That lava sounds deeper as it runs down, and that no tone is sent while the page is muted, or

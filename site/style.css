@@ -43,6 +43,11 @@ body { margin: 0; background: var(--ocean) }
 
 .actions { display: flex; gap: 0.4rem }
 
+/* A high-contrast theme doesn't replace a chosen button's colors, so none of ours may reach one. */
+@media (forced-colors: active) {
+  button[aria-pressed="true"] { background: Highlight !important; color: HighlightText !important }
+}
+
 .gain { color: var(--leaf) }
 .loss { color: var(--alarm) }
 

@@ -49,9 +49,10 @@ async function expectToStandOut(tab, name) {
   }
 }
 
-async function click(tab, button) {
-  await hands.mouse.press(tab, button.middle);
-  await hands.mouse.letGo(tab, button.middle);
+async function click(tab, name) {
+  const { middle } = (await buttonsOf(tab)).find(button => button.name == name);
+  await hands.mouse.press(tab, middle);
+  await hands.mouse.letGo(tab, middle);
   await tab.settle();
 }
 
@@ -62,15 +63,15 @@ await withTab([], async tab => {
     await tab.setMedia({ "forced-colors": "active", "prefers-color-scheme": theme });
     await tab.begin();
     await expectToStandOut(tab, "Island");
-    const buttons = await buttonsOf(tab);
-    assert.ok(buttons.some(button => button.name == "Ferns"));
-    for (const button of buttons) {
-      await click(tab, button);
-      await expectToStandOut(tab, button.name);
+    const names = (await buttonsOf(tab)).map(button => button.name);
+    assert.ok(names.includes("Ferns"));
+    for (const name of names) {
+      await click(tab, name);
+      await expectToStandOut(tab, name);
 
       // It may look different once the pointer has left it.
       await tab.send("Input.dispatchMouseEvent", { type: "mouseMoved", x: 0, y: 0 });
-      await expectToStandOut(tab, button.name);
+      await expectToStandOut(tab, name);
     }
   }
 });
