@@ -141,3 +141,36 @@ test "a finger that's held through S still makes the next one a pinch" {
   tab.finger_up(finger: 2)
   expect lava_left(tab) == "7 of 7"
 }
+
+// The page is taller than this window.
+fn open_short(moves: [Move]) -> BrowserTab {
+  tab = open_after(moves)
+  tab.resize(800, 600)
+  tab
+}
+
+// Turns the wheel, and leaves the mouse where it is.
+fn scroll(tab: BrowserTab, down: F64) {
+  before = tab.bounding_box(css("#island")).y
+  tab.scroll_by(css("#island"), 0.0, down)
+  expect tab.bounding_box(css("#island")).y == before - down
+}
+
+test "a press on hollow embers moves nothing if the page scrolls another tile under it" {
+  tab = open_short(lays(full_flow))
+  save = tab.stored(:local, "journal")
+  press_at(tab, :mouse, top_of(tab, 2, 1))
+  scroll(tab, 100.0)
+  let_go(tab, :mouse)
+  expect tab.stored(:local, "journal") == save and laid(tab) == full_flow
+  pick(tab, [(2, 1)])
+  expect laid(tab) == full_flow[..6] + [(2, 1)]
+}
+
+test "a press on lava lifts nothing if the page scrolls another tile under it" {
+  tab = open_short(lays(east))
+  press_at(tab, :mouse, top_of(tab, 2, 0))
+  scroll(tab, 100.0)
+  let_go(tab, :mouse)
+  expect laid(tab) == east and lava_left(tab) == "4 of 8"
+}
