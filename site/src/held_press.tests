@@ -1,7 +1,7 @@
 // What ends a press or a drag that's still held, and what leaves it going.
 import ./player {
-  Hand, drag, east, full_flow, laid, lava_left, lays, let_go, open_after, pick, press_at, sleeps,
-  slide_to, top_of, words,
+  Hand, drag, east, full_flow, laid, lava_left, lays, let_go, open_after, pick, press_at,
+  ridge_moves, sleeps, slide_to, top_of, words,
 }
 import json
 import test_tabs { BrowserTab, css }
@@ -173,4 +173,54 @@ test "a press on lava lifts nothing if the page scrolls another tile under it" {
   scroll(tab, 100.0)
   let_go(tab, :mouse)
   expect laid(tab) == east and lava_left(tab) == "4 of 8"
+}
+
+test "no press that a scroll takes off its tile changes anything, even if the mouse then slips" {
+  set_time_limit(3m)
+  (moves, down) = (lays(full_flow[..6]), each(40.0, 100.0, -60.0))
+  tab = open_short(moves)
+  if down < 0.0 { scroll(tab, -down) }
+
+  // These are the vent, lava, an ember and hollow embers.
+  for (q, r) in [(0, 0), (2, 0), (-1, 0), (5, -1)] {
+    for slip in [0.0, 1.0] {
+      store(tab, moves)
+      start = top_of(tab, q, r)
+      press_at(tab, :mouse, start)
+      (save, advice) = (tab.stored(:local, "journal"), words(tab, ".advice"))
+      scroll(tab, down)
+      if slip > 0.0 { slide_to(tab, :mouse, start.moved(slip, down)) }
+      let_go(tab, :mouse)
+      expect tab.stored(:local, "journal") == save and words(tab, ".advice") == advice
+      scroll(tab, -down)
+    }
+  }
+}
+
+test "a press that a scroll leaves on its tile still picks it" {
+  tab = open_short(lays(east))
+  press_at(tab, :mouse, top_of(tab, 2, 0))
+  scroll(tab, 5.0)
+  let_go(tab, :mouse)
+  expect laid(tab) == [(1, 0)]
+}
+
+test "a drag that's under way goes on after a scroll" {
+  tab = open_short([])
+  press_at(tab, :mouse, top_of(tab, 0, 0))
+  slide_to(tab, :mouse, top_of(tab, 2, 0))
+  scroll(tab, 50.0)
+  scroll(tab, -50.0)
+  slide_to(tab, :mouse, top_of(tab, 4, 0))
+  let_go(tab, :mouse)
+  expect laid(tab) == east
+}
+
+test "a press on an ember that's drawn on a ridge still picks it after a change of view" {
+  tab = open_after(ridge_moves() + lays([(0, -1), (-1, -1)]))
+  tab.click("Heights")
+  press_at(tab, :finger, top_of(tab, 0, -2, down: 0.22))
+  tab.press("1")
+  let_go(tab, :finger)
+  expect laid(tab) == [(0, -1), (-1, -1), (0, -2)]
 }
