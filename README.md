@@ -122,6 +122,8 @@ from any tab. Looking ahead is no move, and nothing about it is saved.
 - Hardening, sleeping or undoing, in any tab, calls off a press or a drag that's held. It then lays,
   lifts and moves nothing more, not even a finger's first tile. Changing the view leaves it going, as
   does an H that can't harden, or a Ctrl+Z that takes nothing back.
+- A press that's still on its first tile is called off too, if a scroll leaves another tile under
+  it. A drag that's under way goes on, over the tiles that scroll by.
 
 **The limit of this rule** is that a drag can't show just what you meant. It has only the positions
 that the browser recorded, so it cuts across any bend between two of them. It may lay a tile that you
@@ -184,7 +186,7 @@ These are **only tested**:
   and that two quick drags spare the forest with the processor slowed four and six times.
 - That a drag goes only by the tile that shows, and that a dialog ends it.
 - That a held press changes nothing once a turn has ended or a move is undone, by a key, a button or
-  another tab.
+  another tab, or once a scroll has taken it off its first tile.
 - The score's forecast, the ranks, the best score and the field notes. That includes which plants a
   timetable lists, and the reason that ends it, which are compared with games that are played out.
 - That the page shows the right outlook, at the slider's turn, and how the slider moves.

@@ -105,7 +105,16 @@ fn press(event: PointerEvent) {
   if not event.touch and not asks_to_move { lay_first_tile() }
 }
 
+// A scroll that puts another tile under a press mustn't pick the first, or make a drag of it.
+fn call_off_if_scrolled(event: PointerEvent) {
+  held = @stroke else return
+  is_drag = held.crossed.size > 1
+  (before, now) = (held.trail[held.trail.size - 1], point_of(held.position, event))
+  if not is_drag and aim.tile_at(@scene, now) != aim.tile_at(@scene, before) { call_off() }
+}
+
 fn move(event: PointerEvent) {
+  call_off_if_scrolled(event)
   for position in recorded_positions(event) { move_to(position, event) }
 }
 
@@ -162,6 +171,8 @@ fn pour_at(edit held: Stroke, point: Point) {
 }
 
 fn release(event: PointerEvent) {
+  call_off_if_scrolled(event)
+
   // The pointer may have gone further since its last move.
   if @stroke is some(held) and held.pointer == event.id and held.position != position_of(event) {
     move_to(position_of(event), event)
