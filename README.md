@@ -6,10 +6,10 @@ what's there, so spare the pockets of old forest: every tree has to come from th
 
 It's written in Stet, whose pages are experimental, and it has only been tried in Chromium.
 
-    stet run --watch    # serves it, and prints the address; needs Node 22.15 or later
-    stet test --scripts # the page tests and the scripts in test/ need Chromium
+    stet run --watch       # serves it, and prints the address; needs Node 22.15 or later
+    stet test --scripts    # the page tests and the scripts in test/ need Chromium
     stet prove
-    stet release        # writes the site to site/dist
+    stet release           # writes the site to site/dist
 
 ## How to play
 
@@ -52,10 +52,16 @@ If the save can't be read, island 1 opens, and says "Your saved game couldn't be
 new one." That shows until the next move or new island, when the old text is kept under
 `journal.unread`.
 
-**Two limits:**
+**Limits:**
 
 - There's no Redo, so a move that you undo has to be made again by hand.
 - The game is in the browser's ordinary storage, so a browser's crash can lose the last minute of it.
+- A mouse click that slips on an ember that's drawn on a ridge may lay the ridge too.
+- A still tap with two fingers may lift or move a tile, under the second.
+- Full storage is announced only once.
+- Undo may change its place when a finished game resumes.
+- Mute lets a turn's sounds play out.
+- With very large text, a phone's page scrolls sideways.
 
 ### Moving the last tile
 
@@ -220,7 +226,8 @@ all. How smooth a drag is has only been measured by hand, with `stet profile`.
 In site/src/, rules/ has the game, with no vars or views, and paint/ has the picture. play.stet has
 the state: a journal of moves, which is played again through the rules after each change. speaker.stet
 is the port for sound, paint/lettering.stet is the one for the charts' numbers, and each of the other
-files is one part of the page.
+files is one part of the page. The scripts in test/ drive the built site in Chromium, for what a page
+test can't do: slow the processor, crash the graphics, or force the colors.
 
 It uses Stet's look, icons, dialog and shortcuts, and leaves these parts:
 
