@@ -2,7 +2,8 @@
 // the processor, crash the graphics, or force the colors.
 import { spawn } from "node:child_process";
 import { once } from "node:events";
-import { mkdtempSync, readFileSync, rmSync } from "node:fs";
+import { mkdtempSync, readFileSync } from "node:fs";
+import { rm } from "node:fs/promises";
 import { createServer } from "node:http";
 import { tmpdir } from "node:os";
 import { extname, join } from "node:path";
@@ -64,7 +65,9 @@ export async function withTab(flags, steps) {
     chromium.kill();
     server.close();
     await exit;
-    rmSync(profile, { recursive: true, force: true, maxRetries: 10 });
+
+    // Chromium's helpers can go on writing here for a moment.
+    await rm(profile, { recursive: true, force: true, maxRetries: 10 });
   }
 }
 
@@ -96,11 +99,6 @@ class Tab {
   setMedia(media) {
     const features = Object.entries(media).map(([name, value]) => ({ name, value }));
     return this.send("Emulation.setEmulatedMedia", { features });
-  }
-
-  async press(key) {
-    for (const type of ["keyDown", "keyUp"]) await this.send("Input.dispatchKeyEvent", { type, key });
-    await this.settle();
   }
 
   // Opens a new game on island 1.
