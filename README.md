@@ -112,7 +112,8 @@ from any tab. Looking ahead is no move, and nothing about it is saved.
 ### What a drag lays
 
 - A drag goes by every position that the browser recorded, and straight from each to the next. So
-  the same path lays the same tiles, however slow the device is.
+  the same path lays the same tiles, however slow the device is. The place where the pointer is let
+  go counts as a position of the drag.
 - A drag **aims** at a tile when it passes near its middle, within 0.3 of a tile's width. Passing
   over the tile's own ember counts too, except on old forest.
 - If lava can't run onto that tile yet, the drag first lays the **fewest tiles** that would let it.
@@ -127,7 +128,8 @@ from any tab. Looking ahead is no move, and nothing about it is saved.
 - Opening a dialog ends a drag. If a finger was still on its first tile, that one is laid.
 - Hardening, sleeping or undoing, in any tab, calls off a press or a drag that's held. It then lays,
   lifts and moves nothing more, not even a finger's first tile. Changing the view leaves it going, as
-  does an H that can't harden, or a Ctrl+Z that takes nothing back.
+  does an H that can't harden, or a Ctrl+Z that takes nothing back. Another tab's new game calls it
+  off too.
 - A press that's still on its first tile is called off too, if a scroll leaves another tile under
   it. A drag that's under way goes on, over the tiles that scroll by.
 
