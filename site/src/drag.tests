@@ -166,3 +166,22 @@ test "once any dialog has opened, a press changes nothing more, even after the d
     }
   }
 }
+
+test "a drag that starts on the open ocean lays nothing" {
+  tab = open_game()
+  corner = Point(5.0, camera_of(tab).height - 5.0)
+  drag(tab, :mouse, [corner, top_of(tab, 0, 0)] + east.map(((q, r)) => top_of(tab, q, r)))
+  expect laid(tab) == [] and lava_left(tab) == "8 of 8"
+  expect words(tab, ".advice") == "Drag from the volcano to the sea, or pick the embers one by one."
+}
+
+test "a drag can go off the canvas, and ends when it's let go there" {
+  tab = open_game()
+  shore = top_of(tab, 4, 0)
+  on_panel = Point(camera_of(tab).width + 100.0, shore.y)
+  drag(tab, :mouse, [top_of(tab, 0, 0), shore, on_panel])
+  expect laid(tab) == east + [(5, 0)] and lava_left(tab) == "2 of 8"
+  expect words(tab, ".advice") == "There isn't enough lava left for that tile."
+  slide_to(tab, :mouse, top_of(tab, -1, 0))
+  expect laid(tab) == east + [(5, 0)]
+}

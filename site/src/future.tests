@@ -319,3 +319,16 @@ test "the tiles that a flow sets back are marked and counted, at the turn shown"
   tab.click("Undo")
   expect marked(tab) == [] and tab.count(css(".future p")) == 0
 }
+
+test "a restart puts the slider back, unless it's another tab's and looks like Undo" {
+  set_time_limit(2m)
+  (tiles, is_elsewhere, turn) = each((1, true, 5), (1, false, 14), (2, true, 14), (2, false, 14))
+  tab = open_game()
+  pick(tab, east[..tiles])
+  tab.click("Future")
+  slide(tab, 5)
+  restarter = if is_elsewhere { open_game() } else { tab }
+  restarter.click("New island")
+  restarter.click("Restart island 1")
+  expect lava_left(tab) == "8 of 8" and slider(tab) == "{turn} in 1 to 14"
+}

@@ -1,7 +1,8 @@
 import test_tabs { BrowserTab }
 import ./future { open_future, slide }
 import ./player {
-  east, lays, open_after, open_game, pick, point, pour, sleeps, through_forest, words,
+  drag, east, full_flow, top_of, lays, open_after, open_game, pick, point, pour, sleeps,
+  through_forest, words,
 }
 
 with test_tabs
@@ -103,4 +104,18 @@ test "the heading and a timetable follow another tab's flow" {
   expect words(first, ".heading") == "Heading for 142 (+2)"
   expect notes_on(first, 2, 0)
     == "Ferns | 4 turns old | Lichen in turn 11. Ferns in turn 13. No shrubs: the rock is too young."
+}
+
+test "the notes go when the mouse leaves the canvas" {
+  tab = open_after(lays(full_flow))
+  point(tab, 2, 0)
+  expect words(tab, ".notes h2") == "Lava"
+  tab.hover("Sleep")
+  expect words(tab, ".notes h2") == "Field notes"
+}
+
+test "the notes stay when a finger is lifted" {
+  tab = open_game()
+  drag(tab, :finger, [top_of(tab, 3, 0)])
+  expect words(tab, ".notes h2, .notes small") == "Bare rock | Height 1 · 0 turns old"
 }

@@ -1,6 +1,6 @@
 // What ends a press or a drag that's still held, and what leaves it going.
 import ./player {
-  Hand, drag, east, full_flow, laid, lava_left, lays, let_go, open_after, pick, press_at,
+  Hand, drag, east, full_flow, laid, lava_left, lays, let_go, open_after, open_game, pick, press_at,
   ridge_moves, sleeps, slide_to, top_of, words,
 }
 import json
@@ -223,4 +223,32 @@ test "a press on an ember that's drawn on a ridge still picks it after a change 
   tab.press("1")
   let_go(tab, :finger)
   expect laid(tab) == [(0, -1), (-1, -1), (0, -2)]
+}
+
+test "a drag goes on after another tab lays a tile" {
+  set_time_limit(2m)
+  (tab, other) = (open_game(), open_game())
+  press_at(tab, :mouse, top_of(tab, 0, 0))
+  slide_to(tab, :mouse, top_of(tab, 2, 0))
+  pick(other, [(-1, 0)])
+  slide_to(tab, :mouse, top_of(tab, 4, 0))
+  let_go(tab, :mouse)
+  expect laid(tab) == [(1, 0), (2, 0), (-1, 0), (3, 0), (4, 0)] and lava_left(tab) == "3 of 8"
+  expect words(tab, ".heading") == "Heading for 142 (+2)"
+}
+
+test "another tab's new game calls off a drag" {
+  set_time_limit(2m)
+  (tab, other) = (open_game(), open_game())
+  press_at(tab, :mouse, top_of(tab, 0, 0))
+  slide_to(tab, :mouse, top_of(tab, 2, 0))
+  expect laid(tab) == east[..2]
+  other.click("New island")
+  other.type("Island number", "2")
+  other.click("Begin")
+  slide_to(tab, :mouse, top_of(tab, 4, 0))
+  slide_to(tab, :mouse, top_of(tab, 1, 0))
+  let_go(tab, :mouse)
+  expect words(tab, ".island-number") == "Island 2" and lava_left(tab) == "8 of 8"
+  expect tab.stored(:local, "journal") == `{"island":2,"moves":[]}`
 }

@@ -37,3 +37,18 @@ test "after any change to the game, each tab shows just what a new one would" {
     for tab in tabs { expect words(tab, shown) == words(fresh, shown) }
   }
 }
+
+test "a refusal outlasts keys that change nothing, and goes at a click on the vent" {
+  tab = open_game()
+  pick(tab, [(3, 0)])
+  reason = "Lava has to get there from the vent. Follow the embers."
+  expect words(tab, ".advice") == reason
+  for (key, view) in [("2", "Heights"), ("h", "Heights"), ("ctrl+z", "Heights"), ("2", "Island")] {
+    tab.press(key)
+    expect words(tab, ".advice") == reason and words(tab, ".lenses [aria-pressed=true]") == view
+  }
+
+  pick(tab, [(0, 0)])
+  expect words(tab, ".advice") == "Drag from the volcano to the sea, or pick the embers one by one."
+  expect (tab.stored(:local, "journal") else `{"island":1,"moves":[]}`) == `{"island":1,"moves":[]}`
+}

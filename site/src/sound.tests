@@ -1,5 +1,5 @@
 import test_tabs
-import ./player { east, full_flow, lava_left, lays, open_after, open_game, pick }
+import ./player { east, full_flow, lava_left, lays, open_after, open_game, pick, words }
 
 type FakeSpeaker { is_allowed: Bool = true }
 
@@ -42,4 +42,26 @@ test "no tone is sent before the browser allows sound"
   tab = open_game()
   player.pour(tab, east)
   expect lava_left(tab) == "7 of 7" and Speaker.play.calls.size == 0
+}
+
+test "a lift and an Undo are silent, and a turn's end has a call for each honeycreeper"
+    with test_tabs, Speaker = FakeSpeaker {} {
+  tab = open_game()
+  pick(tab, [(1, 0)])
+  expect Speaker.play.calls.size == 1
+  pick(tab, [(1, 0)])
+  expect lava_left(tab) == "8 of 8"
+  for key in ["ctrl+z", "h"] { tab.press(key) }
+  expect lava_left(tab) == "7 of 8" and Speaker.play.calls.size == 1
+
+  // The rumble falls, the chord's four tones hold their pitch, and a bird's call rises.
+  for birds in [2, 1] {
+    start = Speaker.play.calls.size
+    tab.press("s")
+    expect words(tab, ".prize-honeycreepers .tally") == "Honeycreepers × {birds}"
+    tones = Speaker.play.calls[start..].map(call => call.args.tone)
+    expect tones.size == 5 + birds and tones[0].to < tones[0].from
+    expect tones[1..5].all(tone => tone.to == tone.from)
+    expect tones[5..].all(tone => tone.to > tone.from)
+  }
 }

@@ -3,8 +3,8 @@ import random
 import test_tabs { BrowserTab, css, wait }
 import ./paint/camera { Point }
 import ./player {
-  click_at, color_of, east, is_fiery, lava_left, open_after, open_game, pick, pixel_of, point, pour,
-  ridge_moves, words,
+  click_at, color_of, east, full_flow, is_fiery, lava_left, open_after, open_game, pick, pixel_of,
+  point, pour, ridge_moves, words,
 }
 
 with test_tabs
@@ -398,4 +398,18 @@ test "Undo goes back through a lift after the turn's end and a reload" {
 fn is_molten(tab: BrowserTab, q: Int, r: Int) -> Bool {
   point(tab, q, r)
   words(tab, ".notes h2") == "Lava"
+}
+
+// The style sheet gives this class its cursor.
+fn is_hand_over(tab: BrowserTab, q: Int, r: Int) -> Bool {
+  point(tab, q, r)
+  tab.count(css("#island.can-pour")) == 1
+}
+
+test "the mouse is a hand just over a tile with embers, hollow or not" {
+  set_time_limit(2m)
+  tab = open_game()
+  expect is_hand_over(tab, 1, 0) and not is_hand_over(tab, 2, 0) and not is_hand_over(tab, 0, 0)
+  pick(tab, full_flow)
+  expect is_hand_over(tab, 2, 1) and not is_hand_over(tab, 4, 1) and not is_hand_over(tab, 2, 0)
 }
