@@ -3,12 +3,12 @@ import widgets/dialog
 import widgets/shortcuts
 import ./keys
 import ./rules/terrain { turn_count }
-import ./stage
+import ./press
 
 var is_open = false
 
 pub fn open() {
-  stage.end_drag()
+  press.end_for_dialog()
   @is_open = true
 }
 

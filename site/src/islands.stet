@@ -1,7 +1,7 @@
 // The dialog for choosing an island.
 import widgets/dialog
 import ./play
-import ./stage
+import ./press
 
 const last_island = 99_999
 
@@ -10,7 +10,7 @@ type IslandNumber = Int where 1 <= it <= last_island, "Choose a number from 1 to
 var is_open = false
 
 pub fn open() {
-  stage.end_drag()
+  press.end_for_dialog()
   @is_open = true
 }
 

@@ -18,6 +18,9 @@ pub live island = @saved.value.island
 pub live game = @saved.value.replay()
 pub live can_undo = not @saved.value.moves.is_empty()
 
+pub live openings = @game.openings()
+pub live landings = @game.landings()
+
 // If storage is full, the text that couldn't be read is still there after a move.
 pub live is_save_unreadable = @saved.is_unreadable and not @saved.has_failed
 
@@ -122,6 +125,11 @@ pub fn lay(target: Int) {
   pour(:lay(target), target, @game.obstacle(target))
 }
 
+// Says why lava can't be laid on this tile.
+pub fn refuse(target: Int) {
+  if not @game.is_over() { answer(@game.obstacle(target)) }
+}
+
 // What a click, a tap or Enter does.
 pub fn choose(target: Int) {
   if @game.is_over() { return }
@@ -136,14 +144,15 @@ pub fn choose(target: Int) {
 
 // Makes a move that puts lava on `target`, unless there's an obstacle to tell of.
 fn pour(move: Move, target: Int, obstacle: Obstacle?) {
-  @refusal = obstacle
-  if obstacle is not none {
-    @refused_in = @saved.value
-    return
-  }
-
+  answer(obstacle)
+  if obstacle is not none { return }
   @saved.change(it => it.add([move]))
   sound.pour(@game.tiles[target].height())
+}
+
+fn answer(obstacle: Obstacle?) {
+  @refusal = obstacle
+  if obstacle is not none { @refused_in = @saved.value }
 }
 
 fn lift(target: Int) {
