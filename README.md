@@ -199,7 +199,7 @@ These are **only tested**:
   timetable lists, and the reason that ends it, which are compared with games that are played out.
 - That the page shows the right outlook, at the slider's turn, and how the slider moves.
 - That looking ahead changes no game, save or best score. The compiler also checks that
-  `play.look_ahead` never reaches storage.
+  `looking.look_ahead` never reaches storage.
 - That presses, drags and keys do the same in Future as in Island.
 - That a press on the volcano leaves the flow alone, where no ember is drawn over it. That the
   pointer never reaches through a tile, and that all of an ember, hollow or not, picks its tile.

@@ -1,4 +1,5 @@
-// The page, which only arranges its parts. play.stet has the state, and rules/ has the game.
+// The page, which only arranges its parts. play.stet has the saved game, and rules/ has its rules.
+import ./changes  // It has no view, only a task.
 import ./controls { Controls }
 import ./ending { Ending }
 import ./future { LookAhead }

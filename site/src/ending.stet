@@ -1,6 +1,7 @@
 // What takes the controls' place after the last turn: a verdict, and a look back through the ages.
 import icons { Icon }
 import ./islands
+import ./looking
 import ./play
 import ./rules/score
 
@@ -17,12 +18,12 @@ pub view Ending() {
       aria-label="Look back"
       min="0"
       max={play.game.history.size}
-      value={play.shown_turn}
-      on.input={play.look_back(value)}
+      value={looking.shown_turn}
+      on.input={looking.look_back(value)}
     />
     <div class="actions">
       <button class="ghost" on.click={play.undo()}><Icon name={icons.undo_2}/>"Undo"</button>
-      <button class="ghost" on.click={play.watch()}>
+      <button class="ghost" on.click={looking.watch()}>
         <Icon name={icons.play}/>"Watch it grow"
       </button>
       <button class="primary" on.click={islands.open()}>"Play again"</button>

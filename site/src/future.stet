@@ -1,5 +1,6 @@
 // The Future view: which island it shows, and the slider that picks its turn.
 import ./lens
+import ./looking
 import ./paint/scene { Future }
 import ./play
 
@@ -8,9 +9,9 @@ pub live outlook = if lens.chosen == :future { play.ahead } else { none }
 
 pub live shown: Future? = if @outlook is some(outlook) and play.asleep is some(asleep) {
   Future {
-    tiles: outlook.after(play.future_turn),
+    tiles: outlook.after(looking.future_turn),
     has_hardened: not outlook.covered.is_empty(),
-    set_back: outlook.set_back(asleep, play.future_turn),
+    set_back: outlook.set_back(asleep, looking.future_turn),
   }
 } else {
   none
@@ -19,15 +20,15 @@ pub live shown: Future? = if @outlook is some(outlook) and play.asleep is some(a
 pub view LookAhead() {
   if @outlook is some(outlook) {
     <section class="future">
-      <h2>"After turn {play.future_turn}, if you pour no more"</h2>
+      <h2>"After turn {looking.future_turn}, if you pour no more"</h2>
       <label>
         "Look ahead"
         <input
           type="range"
           min={outlook.first_turn}
           max={outlook.last_turn()}
-          value={play.future_turn}
-          on.input={play.look_ahead(value)}
+          value={looking.future_turn}
+          on.input={looking.look_ahead(value)}
         />
       </label>
       if @shown is some(shown) and not shown.set_back.is_empty() {

@@ -2,6 +2,7 @@
 import browser
 import ./future
 import ./lens
+import ./looking
 import ./notes
 import ./paint/land
 import ./play
@@ -53,11 +54,11 @@ fn paint_specimen(canvas: HTMLCanvasElement, plant: Cover) {
 
 pub view FieldNotes() {
   <section class="notes" aria-live="polite">
-    if play.pointed is some(index) {
+    if looking.pointed is some(index) {
       note = if future.outlook is some(ahead) {
-        notes.foretell(play.game.tiles, ahead, index, play.future_turn)
+        notes.foretell(play.game.tiles, ahead, index, looking.future_turn)
       } else {
-        notes.describe(play.shown_tiles, play.game.flow, index, play.turns_left)
+        notes.describe(looking.shown_tiles, play.game.flow, index, looking.turns_left)
       }
 
       <header><h2>{note.title}</h2><small>{note.facts}</small></header>

@@ -2,6 +2,7 @@
 import widgets/shortcuts { Command }
 import ./help
 import ./lens
+import ./looking
 import ./play
 import ./rules/hex { Hex }
 
@@ -40,14 +41,14 @@ pub fn press_anywhere(event: KeyEvent) {
 // The arrows move a cursor, which starts at the end of the flow.
 pub fn press_on_island(event: KeyEvent) {
   if event.alt or event.ctrl or event.meta { return }
-  cursor = play.pointed else play.game.flow[play.game.flow.size - 1]
+  cursor = looking.pointed else play.game.flow[play.game.flow.size - 1]
   place = play.game.tiles[cursor].place
   match event.key {
     "ArrowLeft" => move_to(Hex { ..place, q: place.q - 1 })
     "ArrowRight" => move_to(Hex { ..place, q: place.q + 1 })
     "ArrowUp" => move_to(in_row(place, place.r - 1))
     "ArrowDown" => move_to(in_row(place, place.r + 1))
-    "Enter" | " " => if not event.repeat and play.pointed is some(index) { play.choose(index) }
+    "Enter" | " " => if not event.repeat and looking.pointed is some(index) { play.choose(index) }
     else => return
   }
 
@@ -60,5 +61,7 @@ fn in_row(place: Hex, r: Int) -> Hex {
 }
 
 fn move_to(place: Hex) {
-  if play.game.tiles.find_where(tile => tile.place == place) is some(index) { play.point_at(index) }
+  if play.game.tiles.find_where(tile => tile.place == place) is some(index) {
+    looking.point_at(index)
+  }
 }

@@ -1,10 +1,10 @@
-// The game that's being played, and all that the player can do to it.
+// The saved game, and each move that the player can make in it. looking.stet has what's being
+// looked at, and changes.stet says what a move, an Undo or a new game ends.
 import storage
 import ./rules/flow { Obstacle }
 import ./rules/journal { Journal, Move }
 import ./rules/outlook
 import ./rules/score
-import ./rules/terrain { turn_count }
 import ./rules/tile { Tile }
 import ./rules/turn { after_turn }
 import ./sound
@@ -37,83 +37,15 @@ pub live asleep = outlook.of_sleeping(@turn_start)
 
 pub live ahead = if @game.can_harden() { outlook.of(@game) } else { @asleep }
 
-// The turn that the Future view shows. One that's over gives way to the current one.
-var looking_ahead = turn_count
-
-pub live future_turn = min(max(@looking_ahead, @game.history.size + 1), turn_count)
-
-// Once the game is over, the page can show the island after any number of turns.
-var looking_back: Int? = none
-
-pub live shown_turn = if @game.is_over() and @looking_back is some(turn) {
-  turn
-} else {
-  @game.history.size
-}
-
-pub live turns_left = @game.supplies.size - @shown_turn
-
-pub live shown_tiles = if @shown_turn == @game.history.size {
-  @game.tiles
-} else {
-  @game.tiles_after(@shown_turn)
-}
-
-// The tile under the pointer.
-pub var pointed: Int? = none
-
-// Why the lava wouldn't go where it was last sent, and the journal as it stood then.
+// Why the lava wouldn't go where it was last sent.
 pub var refusal: Obstacle? = none
-var refused_in: Journal? = none
 
-// A refusal or a look back is about the game as it stood, so any change ends it, from any tab.
-task keep_up {
-  restart on @saved.value
-
-  // One event of a drag can lay a tile and be refused the next, before this gets to run.
-  if @refused_in != @saved.value { @refusal = none }
-  @looking_back = none
-  watch.stop()
-}
-
-// The journal as follow_turn last saw it.
-var followed = @saved.value
-
-// Once the future's turn has moved up, Undo leaves it there. Another tab's new game starts it
-// again.
-task follow_turn {
-  restart on @saved.value
-
-  if @saved.value.is_begun_since(@followed) { @looking_ahead = turn_count }
-  @looking_ahead = @future_turn
-  @followed = @saved.value
-}
-
-pub fn look_ahead(turn: Int) {
-  claim never uses Storage
-
-  @looking_ahead = turn
-}
-
-pub fn point_at(index: Int?) { @pointed = index }
-
-pub fn look_back(turn: Int) {
-  watch.stop()
-  @looking_back = turn
-}
-
-pub action watch() {
-  restart if running
-
-  for turn in 0..=@game.history.size {
-    @looking_back = turn
-    await sleep(2s)
-  }
-}
+// How many of each this tab has had. They tell changes.stet what the journal can't.
+pub var refusals = 0
+pub var games_begun = 0
 
 pub fn begin(number: Int) {
-  @refusal = none
-  @looking_ahead = turn_count
+  @games_begun += 1
 
   // A slot skips a value that it seems to have, so island 1 alone wouldn't replace a damaged save.
   if @is_save_unreadable { @saved.set(Journal { island: 0 }) }
@@ -127,7 +59,7 @@ pub fn lay(target: Int) {
 
 // Says why lava can't be laid on this tile.
 pub fn refuse(target: Int) {
-  if not @game.is_over() { answer(@game.obstacle(target)) }
+  if not @game.is_over() { set_refusal(@game.obstacle(target)) }
 }
 
 // What a click, a tap or Enter does.
@@ -144,19 +76,21 @@ pub fn choose(target: Int) {
 
 // Makes a move that puts lava on `target`, unless there's an obstacle to tell of.
 fn pour(move: Move, target: Int, obstacle: Obstacle?) {
-  answer(obstacle)
+  set_refusal(obstacle)
   if obstacle is not none { return }
   @saved.change(it => it.add([move]))
   sound.pour(@game.tiles[target].height())
 }
 
-fn answer(obstacle: Obstacle?) {
+fn set_refusal(obstacle: Obstacle?) {
   @refusal = obstacle
-  if obstacle is not none { @refused_in = @saved.value }
+  if obstacle is not none { @refusals += 1 }
 }
 
+pub fn end_refusal() { @refusal = none }
+
 fn lift(target: Int) {
-  @refusal = none
+  end_refusal()
   @saved.change(it => it.add([:lift(target)]))
 }
 

@@ -29,7 +29,7 @@ pub fn start(pointer: Pointer) {
 }
 
 fn first_phase(pointer: Pointer) -> Phase {
-  index = play.pointed else return :called_off
+  index = looking.pointed else return :called_off
   first = FirstTile { index, had_hollow_embers: play.landings.has(index) }
   if pointer.is_finger and @held is not none { return :second_finger(first) }
 
@@ -58,18 +58,20 @@ fn slide_to(pointer: Pointer) {
 
 fn next_phase(phase: Phase, from: Point, to: Point) -> Phase {
   match phase {
-    :waiting(first, trail) if play.pointed == first.index => :waiting(first, trail + [to])
+    :waiting(first, trail) if looking.pointed == first.index => :waiting(first, trail + [to])
     :waiting(first, trail) => {
       lay_first(first)
       pour_along(Drag(), trail + [to])
     }
-    :second_finger(first) if play.pointed == first.index => phase
+    :second_finger(first) if looking.pointed == first.index => phase
     :second_finger(_) | :called_off => :called_off
     :pouring(drag) => pour_along(drag, [from, to])
   }
 }
 
-fn point_at(pointer: Pointer) { play.point_at(aim.tile_at(looking.scene, pointer.point())) }
+fn point_at(pointer: Pointer) {
+  looking.point_at(aim.tile_at(looking.scene, pointer.point()))
+}
 
 fn lay_first(first: FirstTile) {
   if not play.game.flow.has(first.index) { play.lay(first.index) }
@@ -80,7 +82,7 @@ fn pour_along(take drag: Drag, path: [Point]) -> Phase {
   :pouring(drag)
 }
 
-// A turn's end, an Undo or a new game calls this, and so can a scroll.
+// changes.stet calls this when a turn ends, a move is undone or a new game begins.
 pub fn call_off() {
   if edit @held is some(press) { press.phase = :called_off }
 }
@@ -123,15 +125,4 @@ pub fn cancel() { @held = none }
 // The page has lost this pointer, and won't hear it let go.
 pub fn lose(id: Int) {
   if @held?.pointer.id == id { @held = none }
-}
-
-// The journal as follow_game last saw it.
-var followed = play.journal
-
-// The end of a turn or an Undo calls off a press, whichever key, button or tab it came from.
-task follow_game {
-  restart on play.journal
-
-  if not play.journal.carries_on(@followed) { call_off() }
-  @followed = play.journal
 }

@@ -1,15 +1,16 @@
 // How the game stands: the turns that are left, and what the island is worth.
 import icons { Icon }
 import ./future
+import ./looking
 import ./play
 import ./rules/score { Prize }
 
 // The island that's scored. The future has no forecast, since the flow has hardened there.
-live scored = future.shown?.tiles else play.shown_tiles
+live scored = future.shown?.tiles else looking.shown_tiles
 live forecast = if future.shown is none { play.forecast } else { none }
 
 pub view Timeline() {
-  live turns_done = play.shown_turn
+  live turns_done = looking.shown_turn
   live supplies = play.game.supplies
 
   <section class="timeline">
@@ -41,7 +42,7 @@ pub view Timeline() {
 
 pub view Score() {
   live total = score.total(@scored)
-  live next_rank = score.next_rank(score.total(play.shown_tiles))
+  live next_rank = score.next_rank(score.total(looking.shown_tiles))
 
   <section class="score">
     <header>

@@ -12,7 +12,7 @@ import ./press
 live picture = Scene { ..looking.scene, future: future.shown }
 
 live is_over_embers =
-  play.pointed is some(index) and (play.openings.has(index) or play.landings.has(index))
+  looking.pointed is some(index) and (play.openings.has(index) or play.landings.has(index))
 
 pub view Island() {
   <canvas
@@ -28,7 +28,7 @@ pub view Island() {
     on.pointerup={press.let_go(Pointer(event))}
     on.pointercancel={press.cancel()}
     on.lostpointercapture={press.lose(event.id)}
-    on.pointerleave={if not event.touch { play.point_at(none) }}
+    on.pointerleave={if not event.touch { looking.point_at(none) }}
   ></canvas>
 }
 

@@ -101,16 +101,20 @@ pub fn Journal.undo_in_turn(edit self) {
   if @moves.last() is some(:lay(_) | :lift(_) | :move_last(_)) { @undo() }
 }
 
-// Whether this is a new game, and not what a move or an Undo could have made of the earlier one.
-pub fn Journal.is_begun_since(self, earlier: Journal) -> Bool {
-  @island != earlier.island or (@moves.is_empty() and earlier.moves.size > 1)
-}
+// The flow changes when tiles are laid, lifted or moved.
+pub type Change = flow_changed | turn_ended | undone | new_game
 
-// Whether this is the earlier game, with nothing undone and no turn ended since.
-pub fn Journal.carries_on(self, earlier: Journal) -> Bool {
-  @island == earlier.island
-    and @moves.starts_with(earlier.moves)
-    and @moves[earlier.moves.size..].all(move => move is not :harden | :sleep)
+// What has become of the earlier journal, if anything. It's a new game only if no move or Undo
+// could have made this of it.
+pub fn Journal.change_since(self, earlier: Journal) -> Change? {
+  if @island != earlier.island or (@moves.is_empty() and earlier.moves.size > 1) {
+    return :new_game
+  }
+
+  if not @moves.starts_with(earlier.moves) { return :undone }
+  added = @moves[earlier.moves.size..]
+  if added.is_empty() { return none }
+  if added.any(move => move is :harden | :sleep) { :turn_ended } else { :flow_changed }
 }
 
 // A move is written down just when it changes the game, and the journal then plays as the game with

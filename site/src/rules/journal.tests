@@ -33,6 +33,26 @@ test "undo melts the last flow again, and then takes it back a tile at a time" {
   expect journal.replay() == terrain.new_game(1)
 }
 
+test "each kind of change is told from the others" {
+  (first, second) = (Move.lay(vent + 1), Move.lay(vent + 2))
+  earlier = Journal { island: 1, moves: [first, second] }
+  cases: List<(List<Move>, Change?)> = [
+    ([first, second], none),
+    ([first, second, :lift(vent + 2), second], :flow_changed),
+    ([first, second, :sleep, first], :turn_ended),
+    ([first, second, :harden], :turn_ended),
+    ([first], :undone),
+    ([first, :sleep], :undone),
+    ([], :new_game),
+  ]
+  for (moves, change) in cases {
+    expect Journal { island: 1, moves }.change_since(earlier) == change
+  }
+
+  expect Journal { ..earlier, island: 2 }.change_since(earlier) == :new_game
+  expect Journal { island: 1 }.change_since(Journal { island: 1, moves: [first] }) == :undone
+}
+
 test "lifting a tile takes what it fed, and leaves other branches and earlier turns" {
   var journal = Journal { island: 1 }
   journal.add(eastward(4) + [:harden] + eastward(3) + [:lay(vent - 1)])
