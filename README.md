@@ -149,11 +149,11 @@ of your moves, which is all that's saved of a game besides its island's number.
 | Rule | Where |
 |-|-|
 | Lava never runs uphill, and every flow connects to the vent. A flow starts there, and each later tile touches an earlier one that's at least as high. The sea counts as level, whatever its depth. No flow has a tile twice, or more lava than its turn brought. All this holds for each past flow too, on the island as it stood then. | `Game`, `feeds` |
-| A tile can be laid if, and only if, it isn't molten, the flow can run onto it, and there's enough lava left. The rules give embers to just those tiles. Land takes 1 lava, and the sea its depth. | `Game.lay`, `Game.openings`, `Game.lava_left` |
+| A tile can be laid if, and only if, it isn't molten, the flow can run onto it, and there's enough lava left. The rules give embers to just those tiles. Land takes 1 lava, and the sea its depth. | `Game.lay`, `Game.ember_tiles`, `Game.lava_left` |
 | Any way that's found for a drag runs from the flow to the tile that it aims at, never uphill, and there's lava for all of it. The tiles before that one were all crossed, and none is old forest. If a click could lay the tile, the way is that tile alone. Finding a longer way is only tested. | `way_to` |
 | Any molten tile but the vent can be lifted. The flow is then exactly the remaining tiles that lava can reach from the vent without running uphill. | `Game.lift`, `after_lift` |
 | The last tile is the molten one that lava was put on most recently. It's never the vent, and there is one whenever any other tile is molten. | `Game.last_tile` |
-| The last tile can move to another if, and only if, three things hold: only a lack of lava keeps the flow off that tile, the move frees enough, and lava then reaches every molten tile, the new one too. The rules give hollow embers to just those tiles, and none of them can simply be laid. | `Game.move_last`, `Game.landings`, `after_move` |
+| The last tile can move to another if, and only if, three things hold: only a lack of lava keeps the flow off that tile, the move frees enough, and lava then reaches every molten tile, the new one too. The rules give hollow embers to just those tiles, and none of them can simply be laid. | `Game.move_last`, `Game.hollow_ember_tiles`, `after_move` |
 | After that move, the new tile is molten, and is the last tile. The one that it left is as it was before, and no other tile changes. | `Game.move_last` |
 | A flow hardens if, and only if, it has reached the sea and the game isn't over. The next turn starts with only the vent molten, and only its own lava. | `Game.harden`, `Game.sleep` |
 | Land is never lost, and only lava makes more. It makes land of height 1 from the sea, and raises any land but the crater by one step. Lava kills all that it covers, and nothing else. Old forest never comes back. | `after_turn` |

@@ -13,7 +13,7 @@ pub table explain(obstacle: Obstacle) -> Str {
 }
 
 pub fn next_step(game: Game) -> Str {
-  step_for(game.flow.size > 1, game.can_harden(), not game.openings().is_empty())
+  step_for(game.flow.size > 1, game.can_harden(), not game.ember_tiles().is_empty())
 }
 
 table step_for(has_begun: Bool, is_at_sea: Bool, can_go_on: Bool) -> Str {

@@ -40,8 +40,8 @@ view Gauge(left: Int, supply: Int) {
 }
 
 view Heading() {
-  live total = play.ahead?.final_score()
-  live if_asleep = play.asleep?.final_score()
+  live total = play.outlook?.final_score()
+  live if_asleep = play.outlook_if_asleep?.final_score()
 
   if @total is some(total) {
     <p class="heading">

@@ -25,9 +25,9 @@ pub fn Drag.pour_along(edit self, path: [Point]) {
 }
 
 fn Drag.pour_at(edit self, point: Point) {
-  shown = camera.tile_at(looking.scene.tiles, point) else return
+  shown = camera.tile_shown_at(looking.scene.tiles, point) else return
   if not @crossed.has(shown) { @crossed.push(shown) }
-  target = aim.target_at(looking.scene, point) else return
+  target = aim.tile_aimed_at(looking.scene, point) else return
   if play.game.flow.has(target) { return }
   if way_to(play.game, @crossed, target) is some(way) {
     for index in way { play.lay(index) }

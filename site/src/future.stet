@@ -4,10 +4,12 @@ import ./looking
 import ./paint/scene { Future }
 import ./play
 
-// These are none in any other view.
-pub live outlook = if lens.chosen == :future { play.ahead } else { none }
+// The game's outlook while Future shows, and its island at the slider's turn. Both are none in any
+// other view.
+pub live shown_outlook = if lens.chosen == :future { play.outlook } else { none }
 
-pub live shown: Future? = if @outlook is some(outlook) and play.asleep is some(asleep) {
+pub live shown_island: Future? = if @shown_outlook is some(outlook)
+    and play.outlook_if_asleep is some(asleep) {
   Future {
     tiles: outlook.after(looking.future_turn),
     has_hardened: not outlook.covered.is_empty(),
@@ -18,7 +20,7 @@ pub live shown: Future? = if @outlook is some(outlook) and play.asleep is some(a
 }
 
 pub view LookAhead() {
-  if @outlook is some(outlook) {
+  if @shown_outlook is some(outlook) {
     <section class="future">
       <h2>"After turn {looking.future_turn}, if you pour no more"</h2>
       <label>
@@ -31,7 +33,7 @@ pub view LookAhead() {
           on.input={looking.look_ahead(value)}
         />
       </label>
-      if @shown is some(shown) and not shown.set_back.is_empty() {
+      if @shown_island is some(shown) and not shown.set_back.is_empty() {
         <p>
           "This flow sets back {shown.set_back.size.with_noun("tile", "tiles")} that it spares."
         </p>

@@ -263,7 +263,7 @@ test "presses, drags and keys do in Future just what they do in Island" {
     var rng = random.new(Int(hand)), log = List<Text>()
     for round in 0..12 {
       game = saved_game(tab)
-      near = game.flow + game.openings()
+      near = game.flow + game.ember_tiles()
       from = camera.top(game.tiles[near[rng.below(near.size)]])
       to = from.moved(6.0 * rng.float() - 3.0, 4.0 * rng.float() - 2.0)
       path: List<Point> = if round % 3 == 0 {

@@ -55,17 +55,17 @@ fn paint_specimen(canvas: HTMLCanvasElement, plant: Cover) {
 pub view FieldNotes() {
   <section class="notes" aria-live="polite">
     if looking.pointed is some(index) {
-      note = if future.outlook is some(ahead) {
-        notes.foretell(play.game.tiles, ahead, index, looking.future_turn)
+      note = if future.shown_outlook is some(outlook) {
+        notes.foretell(play.game.tiles, outlook, index, looking.future_turn)
       } else {
         notes.describe(looking.shown_tiles, play.game.flow, index, looking.turns_left)
       }
 
       <header><h2>{note.title}</h2><small>{note.facts}</small></header>
-      <p>{note.outlook}</p>
+      <p>{note.sentence}</p>
     } else {
       <header><h2>"Field notes"</h2></header>
-      if future.outlook is none {
+      if future.shown_outlook is none {
         <p>"Point at any tile to see its height, its age and what it's waiting for."</p>
       } else {
         <p>"Point at any tile to see its age then, and when each plant arrives."</p>

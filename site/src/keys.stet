@@ -6,13 +6,13 @@ import ./looking
 import ./play
 import ./rules/hex { Hex }
 
-pub type Deed = harden | sleep | undo | nature | heights | ages | future | help
+pub type Deed = harden | sleep | undo | island | heights | ages | future | help
 
 pub const commands: List<Command<Deed>> = [
   Command { id: :harden, label: "Let it harden", keys: "h" },
   Command { id: :sleep, label: "Sleep for a turn", keys: "s" },
   Command { id: :undo, label: "Undo", keys: "mod+z" },
-  Command { id: :nature, label: "Show the island", keys: "1" },
+  Command { id: :island, label: "Show the island", keys: "1" },
   Command { id: :heights, label: "Show heights", keys: "2" },
   Command { id: :ages, label: "Show ages", keys: "3" },
   Command { id: :future, label: "Show the future", keys: "4" },
@@ -30,7 +30,7 @@ pub fn press_anywhere(event: KeyEvent) {
     :harden => play.harden()
     :sleep => play.sleep_a_turn()
     :undo => if event.repeat { play.undo_in_turn() } else { play.undo() }
-    :nature => lens.toggle(:nature)
+    :island => lens.toggle(:island)
     :heights => lens.toggle(:heights)
     :ages => lens.toggle(:ages)
     :future => lens.toggle(:future)

@@ -54,7 +54,7 @@ fn tiles_under(tab: BrowserTab, target: Str) -> List<Hex> {
         box.x - canvas.x + box.width * F64(right) / 50.0,
         box.y - canvas.y + box.height * F64(down) / 8.0,
       )
-      index = camera.tile_at(tiles, view.to_picture(pixel)) else continue
+      index = camera.tile_shown_at(tiles, view.to_picture(pixel)) else continue
       if not covered.has(tiles[index].place) { covered.push(tiles[index].place) }
     }
   }

@@ -63,8 +63,8 @@ pub live scene = Scene {
   tiles: @shown_tiles,
   turns_done: @shown_turn,
   flow: play.game.flow,
-  openings: play.openings,
+  ember_tiles: play.ember_tiles,
   last_tile: play.game.last_tile(),
-  landings: play.landings,
+  hollow_ember_tiles: play.hollow_ember_tiles,
   pointed: @pointed,
 }

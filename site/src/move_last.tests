@@ -220,7 +220,7 @@ test "a press picks a hollow ember that's drawn on a ridge, and doesn't lift the
   (tab, hand) = (open_after(ridge_moves() + lays(flow)), each(Hand.mouse, Hand.finger))
   tab.click("Heights")
   (tiles, ember) = (saved_game(tab).tiles, top_of(tab, 0, -2, down: 0.22).moved(4.0, 0.0))
-  expect camera.tile_at(tiles, camera_of(tab).to_picture(ember)) == saved_game(tab).flow[1]
+  expect camera.tile_shown_at(tiles, camera_of(tab).to_picture(ember)) == saved_game(tab).flow[1]
   drag(tab, hand, [ember])
   expect laid(tab) == flow[..11] + [(0, -2)]
 }

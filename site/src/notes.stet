@@ -5,7 +5,7 @@ import ./rules/score
 import ./rules/tile { Cover, Tile, plants }
 import ./rules/turn
 
-pub data Note { title: Text, facts: Text, outlook: Text }
+pub data Note { title: Text, facts: Text, sentence: Text }
 
 table water_name(depth: Int) -> Str {
   1    => "Shallows"
@@ -17,14 +17,14 @@ pub fn describe(tiles: [Tile], flow: [Int], index: Int, turns_left: Int) -> Note
   tile = tiles[index]
   height = "Height {tile.height()}"
   if tile.is_vent() {
-    return Note { title: "The vent", facts: height, outlook: "Every flow starts here." }
+    return Note { title: "The vent", facts: height, sentence: "Every flow starts here." }
   }
 
   if flow.has(index) {
     return Note {
       title: "Lava",
       facts: height,
-      outlook: "It will harden into bare rock, one step higher.",
+      sentence: "It will harden into bare rock, one step higher.",
     }
   }
 
@@ -32,14 +32,14 @@ pub fn describe(tiles: [Tile], flow: [Int], index: Int, turns_left: Int) -> Note
     return Note {
       title: water_name(tile.cost()),
       facts: "Depth {tile.cost()}",
-      outlook: "It takes {tile.cost()} lava to make land here.",
+      sentence: "It takes {tile.cost()} lava to make land here.",
     }
   }
 
   Note {
     title: tile.cover.label,
     facts: "{height} · {age_of(tile)}",
-    outlook: prospects(turn.survivors(tiles, flow), tile, turns_left) + residents(tiles, tile),
+    sentence: prospects(turn.survivors(tiles, flow), tile, turns_left) + residents(tiles, tile),
   }
 }
 
@@ -54,7 +54,11 @@ pub fn foretell(today: [Tile], ahead: Outlook, index: Int, shown_turn: Int) -> N
   Note {
     title: tile.cover.label,
     facts: age_of(tile),
-    outlook: if missing.is_empty() { about_forest(kept) } else { timetable(ahead, index, missing) },
+    sentence: if missing.is_empty() {
+      about_forest(kept)
+    } else {
+      timetable(ahead, index, missing)
+    },
   }
 }
 

@@ -13,7 +13,7 @@ test "the notes promise a plant just when the turn brings one" (ground: List<(Co
   }
 
   for index, tile in turn.after_turn(tiles, flow) {
-    is_promised = describe(tiles, flow, index, 1).outlook.contains("will arrive in 1 turn")
+    is_promised = describe(tiles, flow, index, 1).sentence.contains("will arrive in 1 turn")
     expect is_promised == (tile.cover.stage > tiles[index].cover.stage)
   }
 }
@@ -30,11 +30,11 @@ test "what the notes foretell comes true before the game is over" (
   while game.sleep() {}
 
   for index, tile in tiles {
-    outlook = describe(tiles, [0], index, turns_left).outlook
-    if outlook.contains(" before ") { expect game.tiles[index].cover == tile.cover }
-    if outlook.contains(" yet") { expect turns_left > 0 }
-    if outlook.words().list().filter_map(word => word.to_int()).first() is some(turns)
-        and outlook.contains(" turn") {
+    sentence = describe(tiles, [0], index, turns_left).sentence
+    if sentence.contains(" before ") { expect game.tiles[index].cover == tile.cover }
+    if sentence.contains(" yet") { expect turns_left > 0 }
+    if sentence.words().list().filter_map(word => word.to_int()).first() is some(turns)
+        and sentence.contains(" turn") {
       plant = growth.next_plant(tile) else panic("nothing more can grow here")
       expect turns <= turns_left and game.tiles_after(turns)[index].age >= plant.min_age
     }
@@ -44,9 +44,9 @@ test "what the notes foretell comes true before the game is over" (
 test "the notes say when a parent is too far away, or about to be buried" {
   var tiles = row([1; 7])
   tiles[1].cover = :old_forest
-  expect describe(tiles, [0], 6, 1).outlook
+  expect describe(tiles, [0], 6, 1).sentence
     == "Lichen can't get here yet. The nearest parent is 5 tiles away."
-  expect describe(tiles, [0, 1], 2, 1).outlook == "Nothing is left on the island to seed lichen."
+  expect describe(tiles, [0, 1], 2, 1).sentence == "Nothing is left on the island to seed lichen."
 }
 
 // A slow model of a timetable: a diary of what really happens on a tile, from turn to turn.
@@ -83,6 +83,6 @@ test "every timetable comes true, whichever turn is shown" (island: u16, luck: u
 
     expect note.title == tile.cover.label and note.facts.starts_with("{tile.age} turn")
     story = diary(islands, done + 1, index)
-    expect note.outlook == if story.is_empty() { "{usual.outlook.cut('.').0}." } else { story }
+    expect note.sentence == if story.is_empty() { "{usual.sentence.cut('.').0}." } else { story }
   }
 }

@@ -18,8 +18,8 @@ pub live island = @saved.value.island
 pub live game = @saved.value.replay()
 pub live can_undo = not @saved.value.moves.is_empty()
 
-pub live openings = @game.openings()
-pub live landings = @game.landings()
+pub live ember_tiles = @game.ember_tiles()
+pub live hollow_ember_tiles = @game.hollow_ember_tiles()
 
 // If storage is full, the text that couldn't be read is still there after a move.
 pub live is_save_unreadable = @saved.is_unreadable and not @saved.has_failed
@@ -33,9 +33,10 @@ pub live forecast: List<Tile>? = if @game.can_harden() {
 
 // How the game would go without this flow. That's the same all turn, so a drag needn't wait for it.
 live turn_start = @game.without_flow()
-pub live asleep = outlook.of_sleeping(@turn_start)
+pub live outlook_if_asleep = outlook.of_sleeping(@turn_start)
 
-pub live ahead = if @game.can_harden() { outlook.of(@game) } else { @asleep }
+// How the game would go if this turn ended now, and the volcano then slept to the end.
+pub live outlook = if @game.can_harden() { outlook.of(@game) } else { @outlook_if_asleep }
 
 // Why the lava wouldn't go where it was last sent.
 pub var refusal: Obstacle? = none

@@ -30,7 +30,7 @@ pub fn start(pointer: Pointer) {
 
 fn first_phase(pointer: Pointer) -> Phase {
   index = looking.pointed else return :called_off
-  first = FirstTile { index, had_hollow_embers: play.landings.has(index) }
+  first = FirstTile { index, had_hollow_embers: play.hollow_ember_tiles.has(index) }
   if pointer.is_finger and @held is not none { return :second_finger(first) }
 
   // A finger may be the start of a pinch. A press that asks to lift a tile, or to move the last
@@ -70,7 +70,7 @@ fn next_phase(phase: Phase, from: Point, to: Point) -> Phase {
 }
 
 fn point_at(pointer: Pointer) {
-  looking.point_at(aim.tile_at(looking.scene, pointer.point()))
+  looking.point_at(aim.tile_picked_at(looking.scene, pointer.point()))
 }
 
 fn lay_first(first: FirstTile) {
@@ -92,7 +92,9 @@ fn call_off_if_scrolled(now: Pointer) {
   press = @held else return
   if press.phase is :pouring(drag) and drag.is_under_way() { return }
   (before, after) = (press.pointer.point(), now.point_under(press.pointer.position))
-  if aim.tile_at(looking.scene, before) != aim.tile_at(looking.scene, after) { call_off() }
+  if aim.tile_picked_at(looking.scene, before) != aim.tile_picked_at(looking.scene, after) {
+    call_off()
+  }
 }
 
 pub fn let_go(pointer: Pointer) {
@@ -106,7 +108,7 @@ pub fn let_go(pointer: Pointer) {
 
 fn pick(first: FirstTile) {
   // Enter or another tab can change the game under a press, which wasn't meant to move a tile.
-  if play.landings.has(first.index) and not first.had_hollow_embers {
+  if play.hollow_ember_tiles.has(first.index) and not first.had_hollow_embers {
     play.refuse(first.index)
   } else {
     play.choose(first.index)

@@ -29,7 +29,7 @@ pub fn best_way(game: Game, crossed: [Int], target: Int) -> (Int, Int)? {
 pub fn judge(take game: Game, path: [Point], laid: [Int]) -> Obstacle? {
   var crossed = List<Int>(), done = 0, reason: Obstacle? = none
   for point in tiny_steps(path) {
-    target = camera.tile_at(game.tiles, point) else continue
+    target = camera.tile_shown_at(game.tiles, point) else continue
     if not crossed.has(target) { crossed.push(target) }
     if game.flow.has(target) or not is_aimed_at(game, target, point) { continue }
     (count, lava) = best_way(game, crossed, target) else (0, Int.max_value())

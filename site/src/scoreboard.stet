@@ -6,8 +6,8 @@ import ./play
 import ./rules/score { Prize }
 
 // The island that's scored. The future has no forecast, since the flow has hardened there.
-live scored = future.shown?.tiles else looking.shown_tiles
-live forecast = if future.shown is none { play.forecast } else { none }
+live scored = future.shown_island?.tiles else looking.shown_tiles
+live forecast = if future.shown_island is none { play.forecast } else { none }
 
 pub view Timeline() {
   live turns_done = looking.shown_turn

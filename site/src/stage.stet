@@ -9,10 +9,10 @@ import ./play
 import ./pointer { Pointer, recorded_positions }
 import ./press
 
-live picture = Scene { ..looking.scene, future: future.shown }
+live picture = Scene { ..looking.scene, future: future.shown_island }
 
-live is_over_embers =
-  looking.pointed is some(index) and (play.openings.has(index) or play.landings.has(index))
+live is_over_embers = looking.pointed is some(index)
+  and (play.ember_tiles.has(index) or play.hollow_ember_tiles.has(index))
 
 pub view Island() {
   <canvas

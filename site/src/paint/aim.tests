@@ -19,8 +19,8 @@ fn random_scene(island: Int, lens: Lens, edit rng: Rng) -> Scene {
     lens,
     tiles: game.tiles,
     flow: game.flow,
-    openings: game.openings(),
-    landings: game.landings(),
+    ember_tiles: game.ember_tiles(),
+    hollow_ember_tiles: game.hollow_ember_tiles(),
   }
 }
 
@@ -41,7 +41,7 @@ fn on_volcano(base: Point, edit rng: Rng) -> Point {
 fn embers_in(scene: Scene) -> List<(Int, Point)> {
   rows: List<List<F64>> = [[0.0], [-0.115, 0.115], [-0.23, 0.0, 0.23]]
   down = if scene.lens is :heights | :ages { 0.22 } else { 0.0 }
-  (scene.openings + scene.landings).flat_map(index => {
+  (scene.ember_tiles + scene.hollow_ember_tiles).flat_map(index => {
     tile = scene.tiles[index]
     rows[tile.cost() - 1].map(right => (index, top(tile).moved(right, down)))
   })
@@ -54,7 +54,7 @@ test "all of the volcano that no ember covers is the vent" (island: u16, luck: u
   for _ in 0..100 {
     point = on_volcano(top(scene.tiles[vent]), edit rng)
     if embers.any(((_, middle)) => middle.distance(point) <= 0.133) { continue }
-    expect tile_at(scene, point) == vent and (target_at(scene, point) else vent) == vent
+    expect tile_picked_at(scene, point) == vent and (tile_aimed_at(scene, point) else vent) == vent
   }
 }
 
@@ -68,12 +68,13 @@ test "all of an ember picks its tile, and a drag lays an ordinary one too where 
   for (index, middle) in embers_in(scene) {
     for _ in 0..10 {
       point = in_oval(middle, 0.266, 0.266, edit rng)
-      expect tile_at(scene, point) == index
-      if scene.landings.has(index) {
-        expect target_at(scene, point) == target_at(Scene { ..scene, landings: [] }, point)
-      } else if camera.tile_at(scene.tiles, point) == index
+      expect tile_picked_at(scene, point) == index
+      if scene.hollow_ember_tiles.has(index) {
+        expect tile_aimed_at(scene, point)
+          == tile_aimed_at(Scene { ..scene, hollow_ember_tiles: [] }, point)
+      } else if camera.tile_shown_at(scene.tiles, point) == index
           and scene.tiles[index].cover != :old_forest {
-        expect target_at(scene, point) == index
+        expect tile_aimed_at(scene, point) == index
       }
     }
   }
@@ -88,7 +89,13 @@ fn rugged_scene(lens: Lens, edit rng: Rng) -> Scene {
 
   var game = Game(tiles, [30])
   for _ in 0..400 { _ = game.lay(rng.below(tiles.size)) }
-  Scene { lens, tiles, flow: game.flow, openings: game.openings(), landings: game.landings() }
+  Scene {
+    lens,
+    tiles,
+    flow: game.flow,
+    ember_tiles: game.ember_tiles(),
+    hollow_ember_tiles: game.hollow_ember_tiles(),
+  }
 }
 
 // Tiles are painted in order, so only a later one can hide part of another's top.
@@ -99,8 +106,8 @@ test "a tile's top picks nothing that's behind it, except by an ember" (luck: u1
   for index, tile in scene.tiles {
     point = in_oval(top(tile), 0.95, 0.75, edit rng)
     if embers.any(((_, middle)) => middle.distance(point) <= 0.133) { continue }
-    expect tile_at(scene, point) is some(picked) and picked >= index
-    if target_at(scene, point) is some(laid) { expect laid == tile_at(scene, point) }
+    expect tile_picked_at(scene, point) is some(picked) and picked >= index
+    if tile_aimed_at(scene, point) is some(laid) { expect laid == tile_picked_at(scene, point) }
   }
 }
 
@@ -112,7 +119,9 @@ test "a drag aims at a tile that it passes near the middle of, if nothing hides 
   scene = rugged_scene(lens, edit rng)
   for index, tile in scene.tiles {
     point = in_oval(top(tile), 0.6, 0.6, edit rng)
-    if camera.tile_at(scene.tiles, point) == index { expect target_at(scene, point) == index }
+    if camera.tile_shown_at(scene.tiles, point) == index {
+      expect tile_aimed_at(scene, point) == index
+    }
   }
 }
 
@@ -125,8 +134,8 @@ test "over any ember, a drag lays only the tile that shows, and a forest only ne
   for (_, middle) in embers_in(scene) {
     for _ in 0..10 {
       point = in_oval(middle, 0.266, 0.266, edit rng)
-      laid = target_at(scene, point) else continue
-      expect laid == camera.tile_at(scene.tiles, point)
+      laid = tile_aimed_at(scene, point) else continue
+      expect laid == camera.tile_shown_at(scene.tiles, point)
       tile = scene.tiles[laid]
       if tile.cover == :old_forest { expect top(tile).distance(point) <= 0.3 }
     }
@@ -135,15 +144,15 @@ test "over any ember, a drag lays only the tile that shows, and a forest only ne
 
 test "however quick a drag is, it meets each tile that its line crosses" (luck: u16) {
   var rng = random.new(luck)
-  tiles = rugged_scene(:nature, edit rng).tiles
+  tiles = rugged_scene(:island, edit rng).tiles
   from = in_oval(Point(0.0, 0.0), 12.0, 9.0, edit rng)
   to = in_oval(from, 4.0, 4.0, edit rng)
-  met = ([from] + points_along(tiles, from, to)).map(point => camera.tile_at(tiles, point))
+  met = ([from] + points_along(tiles, from, to)).map(point => camera.tile_shown_at(tiles, point))
 
   // A line can go in and out of one tile by the tip of another, so that is left out.
-  var crossed: List<Int?> = [camera.tile_at(tiles, from)]
+  var crossed: List<Int?> = [camera.tile_shown_at(tiles, from)]
   for step in 1..=400 {
-    index = camera.tile_at(tiles, from.toward(to, F64(step) / 400.0))
+    index = camera.tile_shown_at(tiles, from.toward(to, F64(step) / 400.0))
     if crossed[crossed.size - 1] != index { crossed.push(index) }
   }
 

@@ -103,7 +103,7 @@ pub fn Camera.to_picture(self, pixel: Point) -> Point {
 }
 
 // The tile that shows at this point, by its top, its cliff or its cone. Later tiles stand in front.
-pub fn tile_at(tiles: [Tile], point: Point) -> Int? {
+pub fn tile_shown_at(tiles: [Tile], point: Point) -> Int? {
   tiles.find_last_where(tile => {
     if tile.is_vent() and is_on_volcano(tile, point) { return true }
     across = (point.x - top(tile).x).abs()

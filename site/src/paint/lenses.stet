@@ -1,4 +1,4 @@
-// The other ways to look at the island: by height, by age, or by how far a plant's seeds reach.
+// What three of the player's views paint: Heights, Ages, and how far a plant's seeds reach.
 import browser
 import ../rules/growth
 import ../rules/tile { Cover, Tile }

@@ -16,12 +16,12 @@ pub fn paint(pen: Pen, scene: Scene, seconds: F64) {
     for index in future.set_back { paint_set_back(pen, scene.tiles[index]) }
   }
 
-  if scene.last_tile is some(index) and not scene.landings.is_empty() {
+  if scene.last_tile is some(index) and not scene.hollow_ember_tiles.is_empty() {
     paint_last_tile(pen, scene.tiles[index])
   }
 
-  for index in scene.landings { paint_hollow_embers(pen, embers(scene, index), seconds) }
-  for index in scene.openings { paint_embers(pen, embers(scene, index), seconds) }
+  for index in scene.hollow_ember_tiles { paint_hollow_embers(pen, embers(scene, index), seconds) }
+  for index in scene.ember_tiles { paint_embers(pen, embers(scene, index), seconds) }
   if scene.pointed is some(index) { paint_outline(pen, scene.tiles[index]) }
 }
 

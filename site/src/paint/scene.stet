@@ -1,7 +1,9 @@
 // All that the picture shows.
 import ../rules/tile { Cover, Tile }
 
-pub type Lens = nature | heights | ages | future | reach(Cover)
+// A lens is what the player knows as a view, a word that Stet has for its own use. `reach` is the
+// Island view with one plant's range lit.
+pub type Lens = island | heights | ages | future | reach(Cover)
 
 // A chart shows a number on each tile, in place of what lives there.
 pub fn Lens.is_chart(self) -> Bool { self is :heights | :ages }
@@ -10,15 +12,15 @@ pub fn Lens.is_chart(self) -> Bool { self is :heights | :ages }
 pub data Future { tiles: List<Tile>, has_hardened: Bool, set_back: List<Int> }
 
 pub data Scene {
-  lens: Lens = :nature,
+  lens: Lens = :island,
   tiles: List<Tile> = [],
   turns_done: Int = 0,
-  // The molten tiles, and those that the lava could run onto next.
+  // The molten tiles, and those that the lava could run onto next, which have embers.
   flow: List<Int> = [],
-  openings: List<Int> = [],
-  // The last tile, and those that it could move to.
+  ember_tiles: List<Int> = [],
+  // The last tile, and those that it could move to, which have hollow embers.
   last_tile: Int? = none,
-  landings: List<Int> = [],
+  hollow_ember_tiles: List<Int> = [],
   pointed: Int? = none,
   future: Future? = none,
 }

@@ -93,8 +93,8 @@ pub fn Game.obstacle(self, target: Int) -> Obstacle? {
   obstacle(@tiles, @flow, target, @lava_left())
 }
 
-// The tiles that the flow could run onto next.
-pub fn Game.openings(self) -> List<Int> {
+// The tiles that the flow could run onto next. The player sees embers on them.
+pub fn Game.ember_tiles(self) -> List<Int> {
   claim every target: Int { result.has(target) == may_lay(self, target) }
 
   List.filled_by(@tiles.size, index => index).filter(index => @obstacle(index) is none)
@@ -149,8 +149,8 @@ fn Game.can_move_to(self, target: Int) -> Bool {
   @lacks_lava_for(target) and @obstacle_to_move(target) is none
 }
 
-// The tiles that the last one could move to.
-pub fn Game.landings(self) -> List<Int> {
+// The tiles that the last one could move to. The player sees hollow embers on them.
+pub fn Game.hollow_ember_tiles(self) -> List<Int> {
   claim every target: Int { result.has(target) == may_move(self, target) }
   claim every target in result { not may_lay(self, target) }
 

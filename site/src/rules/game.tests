@@ -84,11 +84,11 @@ test "a lift that reorders the flow doesn't change which tile is the last" {
 test "the last tile moves only where there's too little lava, and only if it frees enough" {
   var game = Game(row([5, 4]) + beside([(-1, 0, -1), (-1, 1, -2), (0, -1, -3)]), [2])
   expect game.obstacle_to_move(4) == :too_little_lava and not game.move_last(4)
-  expect game.lay(1) and game.openings() == [2] and game.landings() == [3]
+  expect game.lay(1) and game.ember_tiles() == [2] and game.hollow_ember_tiles() == [3]
   expect game.obstacle_to_move(4) == :too_little_lava
   for target in [-1, 0, 1, 2, 4, 5] { expect not game.move_last(target) }
   expect game.move_last(3) and game.flow == [0, 3] and game.lava_left() == 0
-  expect game.last_tile() == 3 and game.landings() == [1, 2]
+  expect game.last_tile() == 3 and game.hollow_ember_tiles() == [1, 2]
 }
 
 test "the last tile can't move to one that only it leads to" {
@@ -101,7 +101,7 @@ test "a last tile that feeds other lava can move only to a tile that feeds it to
   others = beside([(1, -1, 3), (2, -1, -2), (0, 1, 3), (1, 1, -1), (-1, 0, -2)])
   var game = Game(row([5, -1, -1, -2]) + others, [5])
   for target in [4, 1, 2, 6, 7] { expect game.lay(target) }
-  expect game.lift(1) and game.last_tile() == 7 and game.landings() == [5]
+  expect game.lift(1) and game.last_tile() == 7 and game.hollow_ember_tiles() == [5]
   expect game.obstacle_to_move(8) == :feeds_others and game.obstacle_to_move(3) == :only_way_there
   expect game.move_last(5) and game.flow == [0, 4, 6, 5, 2] and game.last_tile() == 5
 }

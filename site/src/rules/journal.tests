@@ -126,7 +126,7 @@ test "through lays, lifts and moves, the last tile goes just where a slow model 
 
   for _ in 0..40 {
     var moves = List<Move>()
-    landings = game.landings()
+    hollow_ember_tiles = game.hollow_ember_tiles()
     for target in 0..game.tiles.size {
       is_near = game.flow.any(index => game.tiles[index].place.touches(game.tiles[target].place))
       told = if is_near and not game.flow.has(target) {
@@ -135,7 +135,7 @@ test "through lays, lifts and moves, the last tile goes just where a slow model 
         :out_of_reach
       }
 
-      expect landings.has(target) == (told == :made(:move_last(target)))
+      expect hollow_ember_tiles.has(target) == (told == :made(:move_last(target)))
       if told is :refused(reason) { expect game.obstacle_to_move(target) == reason }
       if told is :made(move) { moves.push(move) }
     }
@@ -181,7 +181,7 @@ test "Undo goes back through each game that there has been, one at a time" (
     step = steps[rng.below(steps.size)]
 
     // Each kind of move is refused for some of these.
-    near = game.flow + game.openings() + game.landings()
+    near = game.flow + game.ember_tiles() + game.hollow_ember_tiles()
     target = near[rng.below(near.size)]
     match step {
       :lay => journal.add([:lay(target)])

@@ -87,16 +87,16 @@ pub fn Outlook.set_back(self, asleep: Outlook, turn: Int) -> List<Int> {
 }
 
 // Really plays a game on as far as `turn`, and finds the island and the final score that its
-// outlook gave. Only the prover needs this.
-pub fn comes_true(before: Game, may_harden: Bool, turn: Int) -> Bool {
+// outlook gave. Without `keeps_flow`, it sleeps now. Only the prover needs this.
+pub fn comes_true(before: Game, keeps_flow: Bool, turn: Int) -> Bool {
   require before.history.size < turn <= before.supplies.size
 
   claim result
 
   var game = copy before
   ahead =
-    (if may_harden { of(before) } else { of_sleeping(before.without_flow()) }) else return false
-  if not (may_harden and game.harden()) { _ = game.sleep() }
+    (if keeps_flow { of(before) } else { of_sleeping(before.without_flow()) }) else return false
+  if not (keeps_flow and game.harden()) { _ = game.sleep() }
   while game.history.size < turn {
     invariant game.supplies == before.supplies and ahead.first_turn <= game.history.size <= turn
     invariant game.tiles == ahead.islands[game.history.size - ahead.first_turn]

@@ -13,17 +13,17 @@ pub fn random_game(island: Int, edit rng: Rng) -> Game {
 }
 
 // Really plays the game to its end.
-pub fn played_out(take game: Game, may_harden: Bool) -> Game {
-  if may_harden { _ = game.harden() }
+pub fn played_out(take game: Game, keeps_flow: Bool) -> Game {
+  if keeps_flow { _ = game.harden() }
   while game.sleep() {}
   game
 }
 
-test "an outlook comes true in every turn" (island: u16, luck: u16, may_harden: Bool) {
+test "an outlook comes true in every turn" (island: u16, luck: u16, keeps_flow: Bool) {
   var rng = random.new(luck)
   game = random_game(island, edit rng)
-  ahead = (if may_harden { of(game) } else { of_sleeping(game) }) else panic("the game is over")
-  ended = played_out(game, may_harden)
+  ahead = (if keeps_flow { of(game) } else { of_sleeping(game) }) else panic("the game is over")
+  ended = played_out(game, keeps_flow)
   expect (ahead.first_turn, ahead.last_turn()) == (game.history.size + 1, 14)
   expect ahead.covered == ended.history[game.history.size]
   for turn in ahead.first_turn..=14 { expect ahead.after(turn) == ended.tiles_after(turn) }
