@@ -1,8 +1,9 @@
 // The score that the game is heading for. The figures are the owner's.
 import json
 import test_tabs { BrowserTab, css }
-import ./player { east, lays, open_after, pick, sleeps, through_forest, turn_11, words }
-import ./rules/journal { Journal, Move }
+import ./player { open_after, pick, words }
+import ./rules/journal { Journal }
+import ./rules/samples { east, lays, sleeps, through_forest, turn_11 }
 
 with test_tabs
 

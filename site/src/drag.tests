@@ -3,13 +3,13 @@ import json
 import random
 import test_tabs { BrowserTab, role }
 import ./advice
-import ./paint/camera { Point }
 import ./player {
-  Hand, camera_of, crater_of, drag, east, laid, lava_left, let_go, open_after, open_game, pick,
-  press_at, ridge_moves, saved_game, slide_to, top_of, words,
+  Hand, camera_of, crater_of, drag, laid, lava_left, let_go, open_after, open_game, pick, press_at,
+  saved_game, slide_to, top_of, words,
 }
 import ./referee
 import ./rules/journal { Journal, Move }
+import ./rules/samples { east, lays, ridge_moves }
 
 with test_tabs
 
@@ -153,7 +153,7 @@ test "once any dialog has opened, a press changes nothing more, even after the d
     for (from, to, closes_first) in [
       (0, 4, false), (1, 1, false), (1, 4, true), (2, 2, true), (2, 4, false),
     ] {
-      tab.store(:local, "journal", json.encode(Journal { island: 1, moves: [:lay(82)] }))
+      tab.store(:local, "journal", json.encode(Journal { island: 1, moves: lays([(1, 0)]) }))
       press_at(tab, hand, top_of(tab, from, 0))
       tab.press_in(button, "enter")
       expect tab.count(role(:dialog)) == 1

@@ -1,8 +1,6 @@
 import test_tabs { BrowserTab, wait }
-import ./player {
-  color_of, east, lava_left, open_after, open_game, pick, point, pour, sleeps, words,
-}
-import ./rules/samples { long_game }
+import ./player { color_of, lava_left, open_after, open_game, pick, point, pour, words }
+import ./rules/samples { east, long_game, sleeps }
 
 with test_tabs
 

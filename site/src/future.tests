@@ -4,11 +4,11 @@ import random
 import test_tabs { BrowserTab, TestColor, css, wait }
 import ./paint/camera { Point }
 import ./player {
-  Hand, camera_of, color_of, drag, east, is_fiery, lava_left, lays, open_after, open_game, pick,
-  ridge_moves, saved_game, sleeps, through_forest, top_of, turn_11, words,
+  Hand, camera_of, color_of, drag, is_fiery, lava_left, open_after, open_game, pick, saved_game,
+  top_of, words,
 }
 import ./rules/journal { Journal, Move }
-import ./rules/samples { long_game }
+import ./rules/samples { east, lays, long_game, ridge_moves, sleeps, through_forest, turn_11 }
 import ./stage { has_bird }
 
 with test_tabs

@@ -1,9 +1,7 @@
 import test_tabs { BrowserTab }
+import ./player { drag, open_after, open_game, pick, point, pour, top_of, words }
+import ./rules/samples { east, full_flow, lays, sleeps, through_forest }
 import ./future { open_future, slide }
-import ./player {
-  drag, east, full_flow, top_of, lays, open_after, open_game, pick, point, pour, sleeps,
-  through_forest, words,
-}
 
 with test_tabs
 

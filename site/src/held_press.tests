@@ -1,11 +1,12 @@
 // What ends a press or a drag that's still held, and what leaves it going.
-import ./player {
-  Hand, drag, east, full_flow, laid, lava_left, lays, let_go, open_after, open_game, pick, press_at,
-  ridge_moves, sleeps, slide_to, top_of, words,
-}
 import json
 import test_tabs { BrowserTab, css }
+import ./player {
+  Hand, drag, laid, lava_left, let_go, open_after, open_game, pick, press_at, slide_to, top_of,
+  words,
+}
 import ./rules/journal { Journal, Move }
+import ./rules/samples { east, full_flow, lays, ridge_moves, sleeps }
 
 with test_tabs
 

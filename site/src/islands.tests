@@ -1,6 +1,6 @@
 import test_tabs { BrowserTab, css }
-import ./player { east, lava_left, open_game, pick, pour, words }
-import ./rules/samples { long_game }
+import ./player { lava_left, open_game, pick, pour, words }
+import ./rules/samples { east, long_game }
 
 with test_tabs
 

@@ -1,7 +1,8 @@
 import json
 import test_tabs { BrowserTab, css }
-import ./player { lava_left, open_after, open_game, pick, ridge_moves, saved_game, sleeps, words }
+import ./player { lava_left, open_after, open_game, pick, saved_game, words }
 import ./rules/journal { Journal, Move }
+import ./rules/samples { index_of, ridge_moves, sleeps }
 
 with test_tabs
 
@@ -126,7 +127,7 @@ test "wherever the focus is, a key that's held takes back no more turns than one
   tab = open_after([])
   tab.set_frame_rate(1)
   tab.resize(360, 640)  // It paints faster.
-  lifted = ridge_moves() + [Move.lay(82), Move.lift(82)]
+  lifted = ridge_moves() + [Move.lay(index_of(1, 0)), Move.lift(index_of(1, 0))]
   for (moves, turns_kept) in [(lifted, 3), (sleeps(3), 2), (sleeps(14), 13)] {
     for control in ["Undo", "Heights", css("#island")] {
       tab.store(:local, "journal", json.encode(Journal { island: 1, moves }))

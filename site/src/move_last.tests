@@ -3,10 +3,11 @@ import json
 import test_tabs { BrowserTab, TestColor, css, wait }
 import ./paint/camera { Point }
 import ./player {
-  Hand, camera_of, ridge_moves, saved_game, drag, east, full_flow, laid, lava_left, lays, let_go,
-  open_after, open_game, pick, point, press_at, slide_to, top_of, words,
+  Hand, camera_of, drag, laid, lava_left, let_go, open_after, open_game, pick, point, press_at,
+  saved_game, slide_to, top_of, words,
 }
 import ./rules/journal { Journal }
+import ./rules/samples { east, full_flow, lays, ridge_moves }
 
 with test_tabs
 

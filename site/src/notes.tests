@@ -1,7 +1,6 @@
 import random
 import ./rules/game { Game }
-import ./rules/outlook { played_out, random_game }
-import ./rules/samples { row }
+import ./rules/samples { played_out, random_game, row }
 
 type Age = Int where 0 <= it <= 10
 

@@ -1,6 +1,7 @@
 import random { Rng }
 import test_tabs { BrowserTab, css, wait }
-import ./player { open_after, open_game, pick, sleeps, words }
+import ./player { open_after, open_game, pick, words }
+import ./rules/samples { sleeps }
 
 with test_tabs
 

@@ -1,5 +1,5 @@
-// A player's hands and eyes, for the page tests. They all play island 1, and name a tile by its q
-// and r. Due east of its vent are three tiles of bare rock, and then sea that's 1, 2 and 3 deep.
+// A player's hands and eyes, for the page tests. They name a tile by its q and r, and
+// rules/samples.tests has the flows that they share.
 import json
 import test_tabs { BrowserTab, TestColor, css, open_blank_tab, wait }
 import ./paint/camera { Camera, Point }
@@ -9,14 +9,6 @@ import ./rules/journal { Journal, Move }
 import ./rules/terrain
 
 const first_tiles = terrain.new_game(1).tiles
-
-pub const east: List<(Int, Int)> = [(1, 0), (2, 0), (3, 0), (4, 0)]
-
-// This flow uses all of the first turn's lava.
-pub const full_flow: List<(Int, Int)> = east + [(5, 0), (4, -1), (3, 1)]
-
-// This flow buries four tiles of old forest.
-pub const through_forest: List<(Int, Int)> = [(0, 1), (0, 2), (1, 2), (1, 1), (2, 2)]
 
 pub fn open_game() -> BrowserTab {
   tab = open_blank_tab()
@@ -31,25 +23,6 @@ pub fn open_after(moves: [Move]) -> BrowserTab {
   tab.set_reduced_motion(true)
   tab.store(:local, "journal", json.encode(Journal { island: 1, moves }))
   tab
-}
-
-pub fn sleeps(count: Size) -> List<Move> { List.filled(count, Move.sleep) }
-
-pub fn lays(places: [(Int, Int)]) -> List<Move> {
-  places.map(
-    ((q, r)) => Move.lay(
-      first_tiles.find_where(tile => tile.place == Hex { q, r }) else panic("no such tile")
-    )
-  )
-}
-
-// Ten turns of sleep, but for the east run in turn 8.
-pub fn turn_11() -> List<Move> { sleeps(7) + lays(east) + [Move.harden] + sleeps(2) }
-
-// Three turns that raise (0, -1) and (-1, -1) to height 7, in front of old forest at height 3.
-pub fn ridge_moves() -> List<Move> {
-  flows: List<List<Int>> = [[80, 66, 65, 64], [67, 66, 65, 64, 63], [67, 66, 65, 64, 63, 62]]
-  flows.flat_map(flow => flow.map(index => Move.lay(index)) + [Move.harden])
 }
 
 pub fn saved_game(tab: BrowserTab) -> Game {

@@ -1,5 +1,6 @@
 import test_tabs
-import ./player { east, full_flow, lava_left, lays, open_after, open_game, pick, words }
+import ./player { lava_left, open_after, open_game, pick, words }
+import ./rules/samples { east, full_flow, lays }
 
 type FakeSpeaker { is_allowed: Bool = true }
 

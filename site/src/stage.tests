@@ -3,9 +3,10 @@ import random
 import test_tabs { BrowserTab, css, wait }
 import ./paint/camera { Point }
 import ./player {
-  click_at, color_of, east, full_flow, is_fiery, lava_left, open_after, open_game, pick, pixel_of,
-  point, pour, ridge_moves, words,
+  click_at, color_of, is_fiery, lava_left, open_after, open_game, pick, pixel_of, point, pour,
+  words,
 }
+import ./rules/samples { east, full_flow, lays, ridge_moves }
 
 with test_tabs
 
@@ -146,7 +147,7 @@ test "a pinch that starts on two embers lays neither" {
 
 test "no pinch changes the game, wherever it starts and whichever finger moves" {
   set_time_limit(2m)
-  tab = open_after([:lay(82), :lay(83), :lay(80)])
+  tab = open_after(lays([(1, 0), (2, 0), (-1, 0)]))
   tab.resize(360, 640)
   game = tab.stored(:local, "journal")
   vent = pixel_of(tab, 0, 0)

@@ -3,18 +3,13 @@
 import math { tau }
 import random { Rng }
 import ../rules/game { Game }
+import ../rules/samples { lay_at_random, random_game }
 import ../rules/terrain
 import ./camera { top }
 import ./scene { Lens }
 
-// A game of random flows, stopped partway through one of its turns.
 fn random_scene(island: Int, lens: Lens, edit rng: Rng) -> Scene {
-  var game = terrain.new_game(island)
-  for turn in 0..=rng.below(6) {
-    if turn > 0 { expect game.harden() or game.sleep() }
-    for _ in 0..rng.below(400) { _ = game.lay(rng.below(game.tiles.size)) }
-  }
-
+  game = random_game(island, edit rng, turns: 6, tries: 400)
   Scene {
     lens,
     tiles: game.tiles,
@@ -88,7 +83,7 @@ fn rugged_scene(lens: Lens, edit rng: Rng) -> Scene {
   }
 
   var game = Game(tiles, [30])
-  for _ in 0..400 { _ = game.lay(rng.below(tiles.size)) }
+  lay_at_random(edit game, 400, edit rng)
   Scene {
     lens,
     tiles,

@@ -1,8 +1,8 @@
 // The numbers on the charts, as the page paints them.
 import test_tabs { BrowserTab, css, wait }
-import ../player { open_after, pixel_of, ridge_moves, saved_game, top_of }
+import ../player { open_after, pixel_of, saved_game, top_of }
 import ../rules/hex { Hex }
-import ../rules/samples { long_game }
+import ../rules/samples { long_game, ridge_moves }
 import ../rules/tile { Tile }
 
 type FakeLettering {}

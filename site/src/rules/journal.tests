@@ -1,18 +1,28 @@
 import random
 import ./flow { Obstacle }
-import ./samples { chart, long_game }
+import ./samples { chart, east, index_of, lay_at_random, lays, long_game }
 import ./tile { Tile }
 
-// On every island, the tiles from here on run east from the vent.
-const vent = 81
-
-fn eastward(count: Size) -> List<Move> { List.filled_by(count, i => Move.lay(vent + 1 + i)) }
+const vent = index_of(0, 0)
+const off_the_map = -5
 
 test "a move that's refused isn't written down" {
   var journal = Journal { island: 1 }
-  journal.add([:harden, :lay(0), :lay(vent + 1), :lay(vent + 1), :lay(-5)])
-  journal.add([:lift(vent), :lift(vent + 2), :lift(-5), :move_last(vent - 1), :move_last(-5)])
-  expect journal.moves == [:lay(vent + 1)]
+  journal.add([
+    :harden,
+    :lay(index_of(1, -7)),
+    :lay(index_of(1, 0)),
+    :lay(index_of(1, 0)),
+    :lay(off_the_map),
+  ])
+  journal.add([
+    :lift(vent),
+    :lift(index_of(2, 0)),
+    :lift(off_the_map),
+    :move_last(index_of(-1, 0)),
+    :move_last(off_the_map),
+  ])
+  expect journal.moves == [:lay(index_of(1, 0))]
 }
 
 test "any save at all opens, and plays as its allowed moves alone would" (saved: Journal) {
@@ -23,7 +33,7 @@ test "any save at all opens, and plays as its allowed moves alone would" (saved:
 
 test "undo melts the last flow again, and then takes it back a tile at a time" {
   var journal = Journal { island: 1 }
-  journal.add(eastward(4))
+  journal.add(lays(east))
   molten = journal.replay()
   journal.add([:harden])
   expect journal.replay().history.size == 1
@@ -34,11 +44,11 @@ test "undo melts the last flow again, and then takes it back a tile at a time" {
 }
 
 test "each kind of change is told from the others" {
-  (first, second) = (Move.lay(vent + 1), Move.lay(vent + 2))
+  (first, second) = (Move.lay(index_of(1, 0)), Move.lay(index_of(2, 0)))
   earlier = Journal { island: 1, moves: [first, second] }
   cases: List<(List<Move>, Change?)> = [
     ([first, second], none),
-    ([first, second, :lift(vent + 2), second], :flow_changed),
+    ([first, second, :lift(index_of(2, 0)), second], :flow_changed),
     ([first, second, :sleep, first], :turn_ended),
     ([first, second, :harden], :turn_ended),
     ([first], :undone),
@@ -55,9 +65,9 @@ test "each kind of change is told from the others" {
 
 test "lifting a tile takes what it fed, and leaves other branches and earlier turns" {
   var journal = Journal { island: 1 }
-  journal.add(eastward(4) + [:harden] + eastward(3) + [:lay(vent - 1)])
-  journal.add([:lift(vent + 2)])
-  expect journal.replay().flow == [vent, vent + 1, vent - 1]
+  journal.add(lays(east) + [:harden] + lays(east[..3] + [(-1, 0)]))
+  journal.add([:lift(index_of(2, 0))])
+  expect journal.replay().flow == [vent, index_of(1, 0), index_of(-1, 0)]
   expect journal.replay().history[0].size == 5
 }
 
@@ -83,7 +93,9 @@ test "a lift leaves just the other tiles that lava can still reach" (island: u16
       journal.add([if journal.replay().can_harden() { :harden } else { :sleep }])
     }
 
-    journal.add(List.filled_by(400, _ => Move.lay(rng.below(2 * vent + 1))))
+    var poured = journal.replay()
+    lay_at_random(edit poured, 400, edit rng)
+    journal.add(poured.flow[1..].map(index => Move.lay(index)))
   }
 
   game = journal.replay()
@@ -120,7 +132,7 @@ test "through lays, lifts and moves, the last tile goes just where a slow model 
   set_time_limit(2m)
   var game = terrain.new_game(island), rng = random.new(luck), laid = List<Int>()
   for _ in 0..rng.below(6) {
-    for _ in 0..400 { _ = game.lay(rng.below(game.tiles.size)) }
+    lay_at_random(edit game, 400, edit rng)
     expect game.harden() or game.sleep()
   }
 
@@ -157,10 +169,10 @@ test "through lays, lifts and moves, the last tile goes just where a slow model 
 
 test "a moved tile is saved under its own name, and an old save's refused tile moves nothing" {
   var journal = Journal { island: 1 }
-  journal.add(eastward(5) + [:lay(71), :lay(97)])
+  journal.add(lays(east + [(5, 0), (4, -1), (2, 1)]))
   full = copy journal
-  expect Journal { island: 1, moves: full.moves + [:lay(96)] }.replay() == full.replay()
-  journal.add([:move_last(96)])
+  expect Journal { island: 1, moves: full.moves + [:lay(index_of(1, 1))] }.replay() == full.replay()
+  journal.add([:move_last(index_of(1, 1))])
   expect json.encode(journal).ends_with(`{"lay":97},{"move_last":96}]}`)
   journal.undo_in_turn()
   expect journal == full
@@ -220,7 +232,7 @@ test "a whole game of random flows agrees with a plain tally of each tile" (
   var game = terrain.new_game(island), rng = random.new(luck)
   var covered_on = game.tiles.map(tile => -tile.age)
   for turn in 1..=terrain.turn_count {
-    for _ in 0..400 { _ = game.lay(rng.below(game.tiles.size)) }
+    lay_at_random(edit game, 400, edit rng)
     flow = copy game.flow
     if game.harden() {
       for index in flow { covered_on[index] = turn }

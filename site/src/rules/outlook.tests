@@ -1,23 +1,6 @@
-import random { Rng }
+import random
+import ./samples { index_of, played_out, random_game }
 import ./terrain
-
-// A game of random flows, stopped partway through any of its turns.
-pub fn random_game(island: Int, edit rng: Rng) -> Game {
-  var game = terrain.new_game(island)
-  for turn in 0..=rng.below(terrain.turn_count) {
-    if turn > 0 { expect game.harden() or game.sleep() }
-    for _ in 0..rng.below(600) { _ = game.lay(rng.below(game.tiles.size)) }
-  }
-
-  game
-}
-
-// Really plays the game to its end.
-pub fn played_out(take game: Game, keeps_flow: Bool) -> Game {
-  if keeps_flow { _ = game.harden() }
-  while game.sleep() {}
-  game
-}
 
 test "an outlook comes true in every turn" (island: u16, luck: u16, keeps_flow: Bool) {
   var rng = random.new(luck)
@@ -32,9 +15,9 @@ test "an outlook comes true in every turn" (island: u16, luck: u16, keeps_flow: 
 
 test "a flow counts only once it can harden, and a finished game has no outlook" {
   var game = terrain.new_game(1)
-  for index in 82..=84 { expect game.lay(index) }
+  for q in 1..=3 { expect game.lay(index_of(q, 0)) }
   expect of(game) == of_sleeping(game) and of(game)?.final_score() == 140
-  expect game.lay(85)
+  expect game.lay(index_of(4, 0))
   expect of(game)?.final_score() == 142 and of_sleeping(game)?.final_score() == 140
   ended = played_out(game, true)
   expect of(ended) is none and of_sleeping(ended) is none

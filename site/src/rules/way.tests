@@ -1,7 +1,7 @@
 import random
 import ../referee
 import ./hex { Hex }
-import ./samples { row }
+import ./samples { lay_at_random, row }
 import ./terrain
 
 test "a way needs each tile crossed, and enough lava for all of it" {
@@ -36,7 +36,7 @@ test "a way is as short and as cheap as the model's, and is missing just when th
   }
 
   var game = Game(tiles, [Size(rng.below(20))])
-  for _ in 0..rng.below(40) { _ = game.lay(rng.below(tiles.size)) }
+  lay_at_random(edit game, rng.below(40), edit rng)
   crossed = List.filled_by(Size(rng.below(150)), _ => rng.below(tiles.size))
   target = rng.below(tiles.size)
   if game.flow.has(target) { return }
