@@ -1,8 +1,6 @@
 // The score that the game is heading for. The figures are the owner's.
-import json
 import test_tabs { BrowserTab, css }
-import ./player { open_after, pick, words }
-import ./rules/journal { Journal }
+import ./player { open_after, pick, store_moves, words }
 import ./rules/samples { east, lays, sleeps, through_forest, turn_11 }
 
 with test_tabs
@@ -72,9 +70,9 @@ test "the heading doesn't resize the island as it grows, or run into the gauge" 
   flow = lays([(1, -1), (2, -1), (3, -1), (4, -1)])
   for width in [320, 600, 897, 920, 1000, 1153] {
     tab.resize(width, 600)
-    tab.store(:local, "journal", json.encode(Journal { island: 1, moves: turn_11() }))
+    store_moves(tab, turn_11())
     island = tab.bounding_box(css("#island"))
-    tab.store(:local, "journal", json.encode(Journal { island: 1, moves: turn_11() + flow }))
+    store_moves(tab, turn_11() + flow)
     expect words(tab, ".heading") == "Heading for 158 (+16)"
     expect (width, tab.bounding_box(css("#island"))) == (width, island)
     for part in [".gauge span", ".gauge div"] {

@@ -1,11 +1,10 @@
 // What a drag lays, by mouse and by finger.
-import json
 import random
 import test_tabs { BrowserTab, role }
 import ./advice
 import ./player {
-  Hand, camera_of, crater_of, drag, laid, lava_left, let_go, open_after, open_game, pick, press_at,
-  saved_game, slide_to, top_of, words,
+  Hand, camera_of, crater_of, drag, laid, lava_left, let_go, open_after, open_game, open_small,
+  pick, press_at, save_of, saved_game, slide_to, store_moves, top_of, words,
 }
 import ./referee
 import ./rules/journal { Journal, Move }
@@ -93,18 +92,11 @@ test "opening the help ends a drag" {
   expect laid(tab) == [(1, 0)] and tab.is_visible("Pour to the sea")
 }
 
-// A small window paints faster.
-fn open_small() -> BrowserTab {
-  tab = open_after([])
-  tab.resize(360, 640)
-  tab
-}
-
 // Starts again after these moves, and holds one drag through these points of the picture to the
 // rule.
 fn expect_rule_is_kept(tab: BrowserTab, hand: Hand, moves: [Move], path: [Point]) {
-  tab.store(:local, "journal", json.encode(Journal { island: 2 }))  // This ends any refusal.
-  tab.store(:local, "journal", json.encode(Journal { island: 1, moves }))
+  store_moves(tab, [], island: 2)  // This ends any refusal.
+  store_moves(tab, moves)
   (before, view) = (saved_game(tab), camera_of(tab))
   drag(tab, hand, path.map(point => view.to_pixels(point)))
   after = saved_game(tab)
@@ -116,7 +108,7 @@ fn expect_rule_is_kept(tab: BrowserTab, hand: Hand, moves: [Move], path: [Point]
 
 test "a straight drag from the crater to any of the coast keeps the rule" {
   set_time_limit(3m)
-  tab = open_small()
+  tab = open_small([])
   tiles = saved_game(tab).tiles
   crater = camera.crater(tiles[saved_game(tab).flow[0]])
   coast = tiles.filter(
@@ -129,7 +121,7 @@ test "a straight drag from the crater to any of the coast keeps the rule" {
 
 test "a drag that wanders keeps the rule, on a new island and among ridges" {
   set_time_limit(3m)
-  (tab, hand) = (open_small(), each(Hand.mouse, Hand.finger))
+  (tab, hand) = (open_small([]), each(Hand.mouse, Hand.finger))
   var rng = random.new(Int(hand))
   for round in 0..16 {
     moves = if round % 2 == 0 { [] } else { ridge_moves() }
@@ -146,22 +138,22 @@ test "a drag that wanders keeps the rule, on a new island and among ridges" {
 
 test "once any dialog has opened, a press changes nothing more, even after the dialog closes" {
   set_time_limit(3m)
-  (tab, hand) = (open_small(), each(Hand.mouse, Hand.finger))
+  (tab, hand) = (open_small([]), each(Hand.mouse, Hand.finger))
 
   // The presses are on the vent, on lava and on an ember. Some never leave their tile.
   for button in ["How to play", "New island"] {
     for (from, to, closes_first) in [
       (0, 4, false), (1, 1, false), (1, 4, true), (2, 2, true), (2, 4, false),
     ] {
-      tab.store(:local, "journal", json.encode(Journal { island: 1, moves: lays([(1, 0)]) }))
+      store_moves(tab, lays([(1, 0)]))
       press_at(tab, hand, top_of(tab, from, 0))
       tab.press_in(button, "enter")
       expect tab.count(role(:dialog)) == 1
-      game = tab.stored(:local, "journal")
+      game = save_of(tab)
       if closes_first { tab.press("escape") }
       slide_to(tab, hand, top_of(tab, to, 0))
       let_go(tab, hand)
-      expect tab.stored(:local, "journal") == game
+      expect save_of(tab) == game
       if not closes_first { tab.press("escape") }
     }
   }

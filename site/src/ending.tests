@@ -1,5 +1,5 @@
 import test_tabs { BrowserTab, wait }
-import ./player { color_of, lava_left, open_after, open_game, pick, point, pour, words }
+import ./player { color_of, lava_left, open_after, open_game, pick, point, pour, store_save, words }
 import ./rules/samples { east, long_game, sleeps }
 
 with test_tabs
@@ -50,7 +50,7 @@ test "however far you look back, nothing speaks of play to come, and the best sc
   to_come = ["Finish on", "next turn", "once it hardens", "lava left", "Heading for"]
   pick(tab, east)
   expect to_come.all(phrase => tab.screen().contains(phrase))
-  tab.store(:local, "journal", long_game)
+  store_save(tab, long_game)
   for turn in 0..=14 {
     tab.type("Look back", "{turn}")
     screen = tab.screen()
@@ -60,7 +60,7 @@ test "however far you look back, nothing speaks of play to come, and the best sc
 
 test "an ending doesn't replace a better score that another tab has just saved" {
   tab = open_game()
-  tab.store(:local, "journal", long_game)
+  store_save(tab, long_game)
   tab.click("Undo")
   (other, best) = each(("299", "Best 300"), ("301", "Best 301"))
   tab.store(:local, "best-score", other, is_heard: false)

@@ -4,22 +4,14 @@ import random
 import test_tabs { BrowserTab, TestColor, css, wait }
 import ./paint/camera { Point }
 import ./player {
-  Hand, camera_of, color_of, drag, is_fiery, lava_left, open_after, open_game, pick, saved_game,
-  top_of, words,
+  Hand, camera_of, chosen_view, color_of, drag, has_bird, is_ember, is_fiery, lava_left, look_ahead,
+  open_after, open_future, open_game, open_small, pick, save_of, saved_game, store_moves, top_of,
+  words,
 }
-import ./rules/journal { Journal, Move }
+import ./rules/journal { Journal }
 import ./rules/samples { east, lays, long_game, ridge_moves, sleeps, through_forest, turn_11 }
-import ./stage { has_bird }
 
 with test_tabs
-
-pub fn open_future(moves: [Move]) -> BrowserTab {
-  tab = open_after(moves)
-  tab.press("4")
-  tab
-}
-
-pub fn slide(tab: BrowserTab, turn: Int) { tab.type("Look ahead", "{turn}") }
 
 // The slider's turn and its range. The caption has to agree.
 fn slider(tab: BrowserTab) -> Text {
@@ -35,8 +27,6 @@ fn score(tab: BrowserTab) -> Text {
   "{words(tab, ".forecast, .total")} from {counts.join(", ")}"
 }
 
-fn chosen_view(tab: BrowserTab) -> Text { words(tab, ".lenses [aria-pressed=true]") }
-
 test "Future scores the island after the turn that's chosen, and saves nothing" {
   set_time_limit(2m)
   tab = open_game()
@@ -44,17 +34,17 @@ test "Future scores the island after the turn that's chosen, and saves nothing" 
   keys = tab.stored_keys(:local)
   tab.press("4")
   expect slider(tab) == "14 in 1 to 14" and score(tab) == "140 from 40, 12, 0, 0"
-  slide(tab, 3)
+  look_ahead(tab, 3)
   expect slider(tab) == "3 in 1 to 14" and words(tab, ".total") == "158"
   expect words(tab, ".timeline h2, .heading") == "Heading for 140 | Turn 1 of 14"
-  expect tab.stored_keys(:local) == keys and tab.stored(:local, "journal") is none
+  expect tab.stored_keys(:local) == keys and save_of(tab) is none
   expect tab.is_disabled("Undo") and words(tab, ".best") == ""
 }
 
 test "the slider outlasts moves and other views, and only ever moves up by itself" {
   set_time_limit(2m)
   tab = open_future([])
-  slide(tab, 3)
+  look_ahead(tab, 3)
   pick(tab, east)
   expect score(tab) == "178 from 41, 12, 12, 2" and lava_left(tab) == "4 of 8"
   expect tab.count(css(".future p")) == 0
@@ -68,14 +58,14 @@ test "the slider outlasts moves and other views, and only ever moves up by itsel
   tab.click("Undo")
   tab.click("Future")
   expect slider(tab) == "4 in 3 to 14"
-  slide(tab, 3)
+  look_ahead(tab, 3)
   expect words(tab, ".total") == "178"
 }
 
 test "the slider moves up while it's out of sight, and for another tab's turns" {
   set_time_limit(2m)
   (tab, other) = (open_future([]), open_game())
-  slide(tab, 1)
+  look_ahead(tab, 1)
   tab.click("Ages")
   other.click("Sleep")
   other.click("Undo")
@@ -86,17 +76,17 @@ test "the slider moves up while it's out of sight, and for another tab's turns" 
 test "the slider starts at 14 after a reload, or a new island from any tab" {
   set_time_limit(2m)
   tab = open_future(sleeps(2))
-  slide(tab, 5)
+  look_ahead(tab, 5)
   tab.reload()
   tab.press("4")
   expect slider(tab) == "14 in 3 to 14"
   for island in [1, 2] {
-    slide(tab, 5)
-    tab.store(:local, "journal", json.encode(Journal { island }))
+    look_ahead(tab, 5)
+    store_moves(tab, [], island)
     expect slider(tab) == "14 in 1 to 14"
   }
 
-  slide(tab, 5)
+  look_ahead(tab, 5)
   tab.click("New island")
   tab.click("Restart island 2")
   expect slider(tab) == "14 in 1 to 14"
@@ -113,7 +103,7 @@ test "the rank to aim for stays today's" {
   }
 
   tab = open_after([])
-  tab.store(:local, "journal", json.encode(journal))
+  store_moves(tab, journal.moves, journal.island)
   expect words(tab, ".total, .goal small") == "289 | Finish on 310 for “Fern coast”"
   tab.press("4")
   expect words(tab, ".total, .goal small") == "195 | Finish on 310 for “Fern coast”"
@@ -175,7 +165,7 @@ test "with no flow, Future paints what sleeping brings, and Island stays on toda
   tab = open_after([])
   today = land_colors(tab)
   tab.press("4")
-  slide(tab, 3)
+  look_ahead(tab, 3)
   foretold = land_colors(tab)
   tab.press("1")
   expect land_colors(tab) == today and foretold != today
@@ -188,9 +178,9 @@ test "Future paints the wildlife of the turn shown" {
 
   // Of today's two honeycreepers, one leaves in turn 1, and the other in turn 2.
   tab = open_future([])
-  slide(tab, 1)
+  look_ahead(tab, 1)
   expect has_bird(tab, -1, 0) and not has_bird(tab, -1, 1)
-  slide(tab, 2)
+  look_ahead(tab, 2)
   expect not has_bird(tab, -1, 0)
 }
 
@@ -202,11 +192,11 @@ fn is_lichen(color: TestColor) -> Bool {
 test "molten tiles show as lava until the flow can harden, and then as plants in a glowing rim" {
   set_time_limit(2m)
   tab = open_future(lays(east[..3]))
-  slide(tab, 3)
+  look_ahead(tab, 3)
   expect is_fiery(color_of(tab, 2, 0, right: 0.3))
 
   // The sea has its ember, on the water.
-  expect color_of(tab, 4, 0).g == 122
+  expect is_ember(color_of(tab, 4, 0))
   pick(tab, [(4, 0)])
   for q in [2, 4] {
     expect is_lichen(color_of(tab, q, 0, right: 0.3)) and is_fiery(color_of(tab, q, 0, right: 0.42))
@@ -223,7 +213,7 @@ fn rim_of(tab: BrowserTab, q: Int, r: Int) -> Text {
     (0.435, 0.0), (0.218, 0.301), (-0.218, 0.301), (-0.435, 0.0), (-0.218, -0.301), (0.218, -0.301),
   ]
   looks = sides.map(((right, down)) => {
-    pixel = top_of(tab, q, r, down).moved(right * camera_of(tab).scale(), 0.0)
+    pixel = top_of(tab, q, r, right, down)
     color = tab.color_at(css("#island"), pixel.x, pixel.y)
     if is_fiery(color) { "bright" } else if 100 < color.r < 180 { "faint" } else { "none" }
   })
@@ -244,7 +234,7 @@ test "a turn's end isn't played out over the future" {
   set_time_limit(2m)
   tab = open_future(lays(east))
   tab.set_reduced_motion(false)
-  slide(tab, 3)
+  look_ahead(tab, 3)
   wait(300ms)
   tab.click("Let it harden")
   expect is_lichen(color_of(tab, 4, 0, right: 0.44))
@@ -252,12 +242,10 @@ test "a turn's end isn't played out over the future" {
 
 test "presses, drags and keys do in Future just what they do in Island" {
   set_time_limit(4m)
-  (tab, hand) = (open_after([]), each(Hand.mouse, Hand.finger))
-  tab.resize(360, 640)  // It paints faster.
-  start = json.encode(Journal { island: 1, moves: ridge_moves() })
+  (tab, hand) = (open_small([]), each(Hand.mouse, Hand.finger))
   view = camera_of(tab)
   logs = ["Island", "Future"].map(name => {
-    tab.store(:local, "journal", start)
+    store_moves(tab, ridge_moves())
     tab.reload()
     tab.click(name)
     var rng = random.new(Int(hand)), log = List<Text>()
@@ -277,7 +265,7 @@ test "presses, drags and keys do in Future just what they do in Island" {
         for key in ["right", "enter", "h"] { tab.press_in(css("#island"), key) }
       }
 
-      log.push("{tab.stored(:local, "journal") else ""} {words(tab, ".controls")}")
+      log.push("{save_of(tab) else ""} {words(tab, ".controls")}")
     }
 
     expect chosen_view(tab) == name and saved_game(tab).history.size > 3
@@ -288,7 +276,7 @@ test "presses, drags and keys do in Future just what they do in Island" {
 }
 
 // The land that has a violet outline.
-fn marked(tab: BrowserTab) -> List<(Int, Int)> {
+fn outlined_tiles(tab: BrowserTab) -> List<(Int, Int)> {
   wait(300ms)
   view = camera_of(tab)
   outlined = saved_game(tab).tiles.filter(tile => {
@@ -305,19 +293,19 @@ test "the tiles that a flow sets back are marked and counted, at the turn shown"
   set_time_limit(3m)
   tab = open_future(lays(through_forest))
   island = tab.bounding_box(css("#island"))
-  expect marked(tab) == [] and tab.count(css(".future p")) == 0
-  slide(tab, 7)
+  expect outlined_tiles(tab) == [] and tab.count(css(".future p")) == 0
+  look_ahead(tab, 7)
   expect words(tab, ".future p") == "This flow sets back 2 tiles that it spares."
-  expect marked(tab) == [(-1, 3), (0, 3)] and tab.bounding_box(css("#island")) == island
-  slide(tab, 6)
-  expect marked(tab) == [] and tab.count(css(".future p")) == 0
-  slide(tab, 3)
+  expect outlined_tiles(tab) == [(-1, 3), (0, 3)] and tab.bounding_box(css("#island")) == island
+  look_ahead(tab, 6)
+  expect outlined_tiles(tab) == [] and tab.count(css(".future p")) == 0
+  look_ahead(tab, 3)
   expect words(tab, ".future p") == "This flow sets back 1 tile that it spares."
-  expect marked(tab) == [(3, -1)]
+  expect outlined_tiles(tab) == [(3, -1)]
 
   // Short of the sea, the flow sets nothing back.
   tab.click("Undo")
-  expect marked(tab) == [] and tab.count(css(".future p")) == 0
+  expect outlined_tiles(tab) == [] and tab.count(css(".future p")) == 0
 }
 
 test "a restart puts the slider back, unless it's another tab's and looks like Undo" {
@@ -326,7 +314,7 @@ test "a restart puts the slider back, unless it's another tab's and looks like U
   tab = open_game()
   pick(tab, east[..tiles])
   tab.click("Future")
-  slide(tab, 5)
+  look_ahead(tab, 5)
   restarter = if is_elsewhere { open_game() } else { tab }
   restarter.click("New island")
   restarter.click("Restart island 1")

@@ -1,14 +1,10 @@
-import test_tabs { BrowserTab }
-import ./player { drag, open_after, open_game, pick, point, pour, top_of, words }
+import test_tabs
+import ./player {
+  drag, look_ahead, notes_on, open_after, open_future, open_game, pick, point, pour, top_of, words,
+}
 import ./rules/samples { east, full_flow, lays, sleeps, through_forest }
-import ./future { open_future, slide }
 
 with test_tabs
-
-fn notes_on(tab: BrowserTab, q: Int, r: Int) -> Text {
-  point(tab, q, r)
-  words(tab, ".notes h2, .notes small, .notes p")
-}
 
 test "the notes follow a tile from sea to lava to lichen" {
   tab = open_game()
@@ -62,7 +58,7 @@ test "in Future, the notes give a tile as it will be, and a timetable that the s
   timetable = "Lichen in turn 1. Ferns in turn 3. Shrubs in turn 6. Trees in turn 9."
   expect notes_on(tab, 2, 0) == "Trees | 14 turns old | {timetable}"
   expect notes_on(tab, 3, -1) == "Trees | 17 turns old | Shrubs in turn 3. Trees in turn 8."
-  slide(tab, 3)
+  look_ahead(tab, 3)
   expect notes_on(tab, 2, 0) == "Ferns | 3 turns old | {timetable}"
 
   // Until the flow can harden, the outlook is that of sleeping.

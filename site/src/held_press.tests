@@ -1,11 +1,10 @@
 // What ends a press or a drag that's still held, and what leaves it going.
-import json
 import test_tabs { BrowserTab, css }
 import ./player {
-  Hand, drag, laid, lava_left, let_go, open_after, open_game, pick, press_at, slide_to, top_of,
-  words,
+  Hand, drag, laid, lava_left, let_go, open_after, open_game, open_small, pick, press_at, save_of,
+  slide_to, store_moves, top_of, words,
 }
-import ./rules/journal { Journal, Move }
+import ./rules/journal { Move }
 import ./rules/samples { east, full_flow, lays, ridge_moves, sleeps }
 
 with test_tabs
@@ -46,7 +45,7 @@ test "a finger's waiting first tile isn't laid after S" {
   tab.press("s")
   let_go(tab, :finger)
   expect lava_left(tab) == "7 of 7"
-  expect tab.stored(:local, "journal") == `{"island":1,"moves":["sleep"]}`
+  expect save_of(tab) == `{"island":1,"moves":["sleep"]}`
 }
 
 test "a drag goes on after an H that can't harden, and a change of view" {
@@ -68,17 +67,13 @@ test "a press goes on after a Ctrl+Z with nothing to take back" {
   expect laid(tab) == [(1, 0)]
 }
 
-fn store(tab: BrowserTab, moves: [Move]) {
-  tab.store(:local, "journal", json.encode(Journal { island: 1, moves }))
-}
-
 type Interruption = keys(List<Text>) | button(Text) | other_tab(List<Move>)
 
 fn interrupt(tab: BrowserTab, interruption: Interruption) {
   match interruption {
     :keys(keys) => for key in keys { tab.press(key) }
     :button(label) => tab.press_in(label, "enter")
-    :other_tab(moves) => store(tab, moves)
+    :other_tab(moves) => store_moves(tab, moves)
   }
 }
 
@@ -96,8 +91,7 @@ test "once a turn ends or a move is undone, by any means, a press that's held ch
     Interruption.other_tab(moves + [Move.harden]),
     Interruption.other_tab(moves[..5].list()),
   )
-  tab = open_after([])
-  tab.resize(360, 640)  // It paints faster.
+  tab = open_small([])
 
   // The presses are on the vent, on lava, on an ember and on hollow embers. Some end where they
   // began, and one is a drag already.
@@ -110,14 +104,14 @@ test "once a turn ends or a move is undone, by any means, a press that's held ch
   ]
   for hand in Hand.all {
     for (before, after) in presses {
-      store(tab, moves)
+      store_moves(tab, moves)
       press_at(tab, hand, top_of(tab, before[0].0, before[0].1))
       for (q, r) in before[1..] { slide_to(tab, hand, top_of(tab, q, r)) }
       interrupt(tab, interruption)
-      (save, advice) = (tab.stored(:local, "journal"), words(tab, ".advice"))
+      (save, advice) = (save_of(tab), words(tab, ".advice"))
       for (q, r) in after { slide_to(tab, hand, top_of(tab, q, r)) }
       let_go(tab, hand)
-      expect tab.stored(:local, "journal") == save and words(tab, ".advice") == advice
+      expect save_of(tab) == save and words(tab, ".advice") == advice
     }
   }
 }
@@ -159,11 +153,11 @@ fn scroll(tab: BrowserTab, down: F64) {
 
 test "a press on hollow embers moves nothing if the page scrolls another tile under it" {
   tab = open_short(lays(full_flow))
-  save = tab.stored(:local, "journal")
+  save = save_of(tab)
   press_at(tab, :mouse, top_of(tab, 2, 1))
   scroll(tab, 100.0)
   let_go(tab, :mouse)
-  expect tab.stored(:local, "journal") == save and laid(tab) == full_flow
+  expect save_of(tab) == save and laid(tab) == full_flow
   pick(tab, [(2, 1)])
   expect laid(tab) == full_flow[..6] + [(2, 1)]
 }
@@ -185,14 +179,14 @@ test "no press that a scroll takes off its tile changes anything, even if the mo
   // These are the vent, lava, an ember and hollow embers.
   for (q, r) in [(0, 0), (2, 0), (-1, 0), (5, -1)] {
     for slip in [0.0, 1.0] {
-      store(tab, moves)
+      store_moves(tab, moves)
       start = top_of(tab, q, r)
       press_at(tab, :mouse, start)
-      (save, advice) = (tab.stored(:local, "journal"), words(tab, ".advice"))
+      (save, advice) = (save_of(tab), words(tab, ".advice"))
       scroll(tab, down)
       if slip > 0.0 { slide_to(tab, :mouse, start.moved(slip, down)) }
       let_go(tab, :mouse)
-      expect tab.stored(:local, "journal") == save and words(tab, ".advice") == advice
+      expect save_of(tab) == save and words(tab, ".advice") == advice
       scroll(tab, -down)
     }
   }
@@ -251,5 +245,5 @@ test "another tab's new game calls off a drag" {
   slide_to(tab, :mouse, top_of(tab, 1, 0))
   let_go(tab, :mouse)
   expect words(tab, ".island-number") == "Island 2" and lava_left(tab) == "8 of 8"
-  expect tab.stored(:local, "journal") == `{"island":2,"moves":[]}`
+  expect save_of(tab) == `{"island":2,"moves":[]}`
 }

@@ -1,6 +1,8 @@
+import json
 import test_tabs { BrowserTab, css }
-import ./player { lava_left, open_game, pick, pour, words }
-import ./rules/samples { east, long_game }
+import ./player { lava_left, open_game, pick, pour, save_of, store_moves, store_save, words }
+import ./rules/journal { Journal, Move }
+import ./rules/samples { east, index_of, lays, long_game, sleeps }
 
 with test_tabs
 
@@ -18,7 +20,7 @@ test "a reload keeps the game, its half-laid flow and its Undo" {
 test "a game that was saved before lifts were moves still opens" {
   tab = open_game()
   moves = `[{"lay":82},{"lay":83},{"lay":84},{"lay":85},"harden",{"lay":80}]`
-  tab.store(:local, "journal", `{"island":1,"moves":` + moves + `}`)
+  store_save(tab, `{"island":1,"moves":` + moves + `}`)
   tab.reload()
   expect words(tab, ".timeline h2, .prize-land .tally") == "Turn 2 of 14 | Land × 41"
   expect lava_left(tab) == "6 of 7"
@@ -28,7 +30,7 @@ test "a game that was saved before lifts were moves still opens" {
 test "a long saved game opens with the score that it had after each turn" {
   tab = open_game()
   tab.set_reduced_motion(true)
-  tab.store(:local, "journal", long_game)
+  store_save(tab, long_game)
   tab.reload()
   expect words(tab, ".ending h2, .ending p")
     == "Lichen shore: 300 points"
@@ -60,7 +62,7 @@ test "a refusal goes when another tab moves the game on" {
 
 test "a move that crosses another tab's is added to it" {
   tab = open_game()
-  tab.store(:local, "journal", `{"island":1,"moves":["sleep"]}`, is_heard: false)
+  store_moves(tab, sleeps(1), is_heard: false)
   pick(tab, [(1, 0)])
   expect lava_left(tab) == "6 of 7"
 }
@@ -68,20 +70,20 @@ test "a move that crosses another tab's is added to it" {
 test "a lift, a turn's end and an Undo that cross another tab's move all start from that move" {
   tab = open_game()
   pick(tab, [(1, 0)])
-  other = `{"island":1,"moves":[{"lay":82},{"lay":80}]}`
-  tab.store(:local, "journal", other, is_heard: false)
+  other = lays([(1, 0), (-1, 0)])
+  store_moves(tab, other, is_heard: false)
   (deed, moves) = each(
-    ("lift", `{"lay":82},{"lay":80},{"lift":82}`),
-    ("Sleep", `{"lay":82},{"lay":80},"sleep"`),
-    ("Undo", `{"lay":82}`),
+    ("lift", other + [Move.lift(index_of(1, 0))]),
+    ("Sleep", other + [Move.sleep]),
+    ("Undo", lays([(1, 0)])),
   )
   if deed == "lift" { pick(tab, [(1, 0)]) } else { tab.click(deed) }
-  expect tab.stored(:local, "journal") == `{"island":1,"moves":[` + moves + `]}`
+  expect save_of(tab) == json.encode(Journal { island: 1, moves })
 }
 
 test "a doctored or damaged save gains nothing" {
   tab = open_game()
-  tab.store(:local, "journal", each(`{"island":1,"moves":[{"lay":0},{"lay":999},"harden"]}`, "]["))
+  store_save(tab, each(`{"island":1,"moves":[{"lay":0},{"lay":999},"harden"]}`, "]["))
   tab.reload()
   expect lava_left(tab) == "8 of 8" and words(tab, ".prize-land .tally") == "Land × 40"
 }
@@ -93,7 +95,7 @@ fn open_damaged() -> BrowserTab {
   tab = open_game()
   tab.set_reduced_motion(true)
   expect not tab.is_visible(notice)
-  tab.store(:local, "journal", damaged)
+  store_save(tab, damaged)
   tab.reload()
   expect tab.is_visible(notice) and words(tab, ".island-number") == "Island 1"
   tab
@@ -128,7 +130,7 @@ test "the notice outlasts all that isn't a move" {
   tab.key_up("ctrl")
   expect tab.is_visible(notice)
   tab.reload()
-  expect tab.is_visible(notice) and tab.stored(:local, "journal") == damaged
+  expect tab.is_visible(notice) and save_of(tab) == damaged
 }
 
 test "the notice goes at a move that can't be saved, or one in another tab" {

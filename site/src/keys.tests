@@ -1,7 +1,9 @@
-import json
 import test_tabs { BrowserTab, css }
-import ./player { lava_left, open_after, open_game, pick, saved_game, words }
-import ./rules/journal { Journal, Move }
+import ./player {
+  chosen_view, lava_left, open_after, open_game, open_small, pick, save_of, saved_game, store_moves,
+  store_save, words,
+}
+import ./rules/journal { Move }
 import ./rules/samples { index_of, ridge_moves, sleeps }
 
 with test_tabs
@@ -72,7 +74,7 @@ test "each number key shows its own view" {
   tab = open_game()
   for (key, view) in [("4", "Future"), ("3", "Ages"), ("2", "Heights"), ("1", "Island")] {
     tab.press(key)
-    expect words(tab, ".lenses [aria-pressed=true]") == view
+    expect chosen_view(tab) == view
   }
 }
 
@@ -83,7 +85,7 @@ test "the game's keys do nothing while the help is open" {
   tab.click("Back to the island")
   expect words(tab, ".lenses [aria-pressed=true], .timeline h2") == "Island | Turn 1 of 14"
   tab.press("2")
-  expect words(tab, ".lenses [aria-pressed=true]") == "Heights"
+  expect chosen_view(tab) == "Heights"
 }
 
 test "the help explains the outlook, and lists its key" {
@@ -108,7 +110,7 @@ test "wherever the focus is, two presses cost no more than two Undos" {
   turns = each(7, 14)
   tab = open_after(sleeps(turns))
   tab.set_frame_rate(1)
-  game = tab.stored(:local, "journal") else panic("nothing was saved")
+  game = save_of(tab) else panic("nothing was saved")
   all_but_two = game[..game.size - `,"sleep","sleep"]}`.size]
 
   // That's enough to go round every control.
@@ -116,21 +118,20 @@ test "wherever the focus is, two presses cost no more than two Undos" {
     tab.reload()
     for _ in 0..tabs { tab.press("tab") }
     press_all(tab, "enter enter")
-    expect (tab.stored(:local, "journal") else "").starts_with(all_but_two)
-    tab.store(:local, "journal", game)
+    expect (save_of(tab) else "").starts_with(all_but_two)
+    store_save(tab, game)
   }
 }
 
 test "wherever the focus is, a key that's held takes back no more turns than one press" {
   set_time_limit(3m)
   keys = each("ctrl z", "enter", "shift enter", "space")
-  tab = open_after([])
+  tab = open_small([])
   tab.set_frame_rate(1)
-  tab.resize(360, 640)  // It paints faster.
   lifted = ridge_moves() + [Move.lay(index_of(1, 0)), Move.lift(index_of(1, 0))]
   for (moves, turns_kept) in [(lifted, 3), (sleeps(3), 2), (sleeps(14), 13)] {
     for control in ["Undo", "Heights", css("#island")] {
-      tab.store(:local, "journal", json.encode(Journal { island: 1, moves }))
+      store_moves(tab, moves)
       tab.focus(control)
       hold(tab, keys, 4)
       expect saved_game(tab).history.size >= turns_kept

@@ -1,12 +1,10 @@
 // Moving the last tile, on the page. The figures are the owner's.
-import json
 import test_tabs { BrowserTab, TestColor, css, wait }
 import ./paint/camera { Point }
 import ./player {
-  Hand, camera_of, drag, laid, lava_left, let_go, open_after, open_game, pick, point, press_at,
-  saved_game, slide_to, top_of, words,
+  Hand, camera_of, color_of, drag, is_ember, laid, lava_left, let_go, notes_on, open_after,
+  open_game, pick, press_at, save_of, saved_game, slide_to, store_moves, top_of, words,
 }
-import ./rules/journal { Journal }
 import ./rules/samples { east, full_flow, lays, ridge_moves }
 
 with test_tabs
@@ -18,11 +16,6 @@ fn ending_on(q: Int, r: Int) -> List<(Int, Int)> { full_flow[..6] + [(q, r)] }
 
 fn tap(tab: BrowserTab, hand: Hand, q: Int, r: Int) { drag(tab, hand, [top_of(tab, q, r)]) }
 
-fn notes_on(tab: BrowserTab, q: Int, r: Int) -> Text {
-  point(tab, q, r)
-  words(tab, ".notes h2, .notes small")
-}
-
 test "a click moves the last tile, and leaves the one that it was on as it was" {
   set_time_limit(2m)
   tab = open_after([])
@@ -30,7 +23,8 @@ test "a click moves the last tile, and leaves the one that it was on as it was" 
   expect words(tab, ".advice, .heading")
     == "The lava can go no further. Let it harden. | Heading for 148 (+8)"
   pick(tab, [(2, 1)])
-  expect notes_on(tab, 2, 1) == "Lava | Height 1" and notes_on(tab, 3, 1) == "Shallows | Depth 1"
+  expect notes_on(tab, 2, 1).starts_with("Lava | Height 1 | ")
+  expect notes_on(tab, 3, 1).starts_with("Shallows | Depth 1 | ")
   expect lava_left(tab) == "0 of 8" and words(tab, ".heading") == "Heading for 146 (+6)"
   pick(tab, [(5, -2)])
   expect laid(tab) == ending_on(5, -2) and words(tab, ".heading") == "Heading for 148 (+8)"
@@ -57,20 +51,20 @@ test "one Undo puts a moved tile back, after a reload or in another tab" {
 test "a press that frees too little lava, or is out of touch, says so and changes nothing" {
   set_time_limit(2m)
   (tab, hand) = (open_after(lays(full_flow)), each(Hand.mouse, Hand.finger))
-  save = tab.stored(:local, "journal")
+  save = save_of(tab)
   tap(tab, hand, 4, 1)
   expect words(tab, ".advice") == too_little
   tap(tab, hand, -3, 0)
   expect words(tab, ".advice") == "Lava has to get there from the vent. Follow the embers."
   drag(tab, hand, [top_of(tab, 4, -1), top_of(tab, 5, -2)])
-  expect words(tab, ".advice") == too_little and tab.stored(:local, "journal") == save
+  expect words(tab, ".advice") == too_little and save_of(tab) == save
 }
 
 test "a move can free lava, and a tile that there's enough for is then simply laid" {
   set_time_limit(2m)
   tab = open_after(lays(east + [(4, -1), (3, 1), (5, 0)]))
   pick(tab, [(5, -2)])
-  expect notes_on(tab, 5, 0) == "Open water | Depth 2" and lava_left(tab) == "1 of 8"
+  expect notes_on(tab, 5, 0).starts_with("Open water | Depth 2 | ") and lava_left(tab) == "1 of 8"
   pick(tab, [(2, 1)])
   expect laid(tab) == east + [(4, -1), (3, 1), (5, -2), (2, 1)] and lava_left(tab) == "0 of 8"
 }
@@ -100,7 +94,8 @@ test "the last tile can move out of the sea" {
   set_time_limit(2m)
   tab = open_after(lays([(0, -1), (1, -1), (2, -1), (-1, 0)] + east))
   pick(tab, [(3, -1)])
-  expect notes_on(tab, 4, 0) == "Shallows | Depth 1" and tab.is_disabled("Let it harden")
+  expect notes_on(tab, 4, 0).starts_with("Shallows | Depth 1 | ")
+    and tab.is_disabled("Let it harden")
   expect words(tab, ".advice, .heading")
     == "This flow has stopped short of the sea. Undo, or sleep this turn. | Heading for 140"
 }
@@ -111,10 +106,10 @@ test "a last tile that other lava depends on stays, and the advice says why" {
   // Once (3, 0) is lifted, only (2, 1) feeds (3, 1).
   tab = open_after(lays(east[..3] + [(3, 1), (3, -1), (4, -1), (-1, 0), (2, 1)]))
   pick(tab, [(3, 0)])
-  save = tab.stored(:local, "journal")
+  save = save_of(tab)
   pick(tab, [(5, -1)])
   expect words(tab, ".advice") == "The last tile can't move there, since other lava depends on it."
-  expect tab.stored(:local, "journal") == save
+  expect save_of(tab) == save
 }
 
 test "a press that leaves its tile moves nothing, even if it comes back" {
@@ -159,7 +154,7 @@ test "a press on an ordinary ember moves nothing, though another tab uses up the
   set_time_limit(2m)
   tab = open_after(lays(full_flow[..6]))
   press_at(tab, :finger, top_of(tab, 2, 1))
-  tab.store(:local, "journal", json.encode(Journal { island: 1, moves: lays(full_flow) }))
+  store_moves(tab, lays(full_flow))
   let_go(tab, :finger)
   expect laid(tab) == full_flow and words(tab, ".advice") == too_little
 }
@@ -171,19 +166,19 @@ fn color_near(tab: BrowserTab, pixel: Point, right: F64) -> TestColor {
 // How many hollow embers a tile has: rings of gold, with no gold or ember inside.
 fn hollow_embers(tab: BrowserTab, q: Int, r: Int, down: F64 = 0.0) -> Int {
   wait(300ms)
-  middle = top_of(tab, q, r, down)
+  middle = top_of(tab, q, r, down: down)
   [-0.23, -0.115, 0.0, 0.115, 0.23].count(right => {
     is_gold(color_near(tab, middle, right - 0.09))
       and is_gold(color_near(tab, middle, right + 0.09))
       and not is_gold(color_near(tab, middle, right))
-      and color_near(tab, middle, right).g != 122
+      and not is_ember(color_near(tab, middle, right))
   })
 }
 
 fn is_gold(color: TestColor) -> Bool { color.r > 230 and 175 < color.g < 205 and color.b < 120 }
 
 // The molten tiles that have the pale dashes of the ring.
-fn marked(tab: BrowserTab) -> List<(Int, Int)> {
+fn ringed_tiles(tab: BrowserTab) -> List<(Int, Int)> {
   wait(300ms)
   laid(tab).filter(((q, r)) => {
     color_near(tab, top_of(tab, q, r, down: 0.04), 0.367)
@@ -197,9 +192,9 @@ test "in every view, hollow embers show where the last tile can go, and that til
   for (view, down) in [("Heights", 0.22), ("Ages", 0.22), ("Future", 0.0), ("Island", 0.0)] {
     tab.click(view)
     counts = [(2, 1), (5, -2), (4, 1), (3, 2)].map(((q, r)) => hollow_embers(tab, q, r, down))
-    expect counts == [1, 1, 0, 0] and marked(tab) == [(3, 1)]
-    drag(tab, :mouse, [top_of(tab, 5, -2, down)])
-    expect marked(tab) == [(5, -2)] and hollow_embers(tab, 3, 1, down) == 1
+    expect counts == [1, 1, 0, 0] and ringed_tiles(tab) == [(3, 1)]
+    drag(tab, :mouse, [top_of(tab, 5, -2, down: down)])
+    expect ringed_tiles(tab) == [(5, -2)] and hollow_embers(tab, 3, 1, down) == 1
     tab.click("Undo")
   }
 }
@@ -208,10 +203,10 @@ test "hollow embers count the lava, can show beside ordinary ones, and take the 
   set_time_limit(2m)
   tab = open_after(lays(full_flow))
   pick(tab, [(3, 1)])
-  expect marked(tab) == [(4, -1)] and hollow_embers(tab, 5, -1) == 2
-  expect hollow_embers(tab, 2, 1) == 0 and color_near(tab, top_of(tab, 2, 1), 0.0).g == 122
+  expect ringed_tiles(tab) == [(4, -1)] and hollow_embers(tab, 5, -1) == 2
+  expect hollow_embers(tab, 2, 1) == 0 and is_ember(color_of(tab, 2, 1))
   pick(tab, [(5, 0)])
-  expect marked(tab) == [] and hollow_embers(tab, 5, -1) == 0
+  expect ringed_tiles(tab) == [] and hollow_embers(tab, 5, -1) == 0
 }
 
 test "a press picks a hollow ember that's drawn on a ridge, and doesn't lift the ridge's lava" {

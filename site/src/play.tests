@@ -1,6 +1,6 @@
 import random { Rng }
 import test_tabs { BrowserTab, css, wait }
-import ./player { open_after, open_game, pick, words }
+import ./player { chosen_view, open_game, open_small, pick, save_of, words }
 import ./rules/samples { sleeps }
 
 with test_tabs
@@ -20,18 +20,14 @@ fn act(tab: BrowserTab, edit rng: Rng) {
 test "after any change to the game, each tab shows just what a new one would" {
   set_time_limit(3m)
   var rng = random.new(each(0..3))
-  tabs = [open_after(sleeps(14)), open_game()]
-  fresh = open_game()
-  for tab in [tabs[0], tabs[1], fresh] {
-    tab.set_reduced_motion(true)
-    tab.set_frame_rate(1)
-    tab.resize(360, 640)  // It paints faster.
-  }
+  tabs = [open_small(sleeps(14)), open_small(sleeps(14))]
+  fresh = open_small(sleeps(14))
+  for tab in [tabs[0], tabs[1], fresh] { tab.set_frame_rate(1) }
 
   for _ in 0..20 {
-    before = fresh.stored(:local, "journal")
+    before = save_of(fresh)
     act(tabs[rng.below(2)], edit rng)
-    if fresh.stored(:local, "journal") == before { continue }
+    if save_of(fresh) == before { continue }
     fresh.reload()
     wait(2s)
     shown = ".controls, .timeline, .score"
@@ -46,10 +42,10 @@ test "a refusal outlasts keys that change nothing, and goes at a click on the ve
   expect words(tab, ".advice") == reason
   for (key, view) in [("2", "Heights"), ("h", "Heights"), ("ctrl+z", "Heights"), ("2", "Island")] {
     tab.press(key)
-    expect words(tab, ".advice") == reason and words(tab, ".lenses [aria-pressed=true]") == view
+    expect words(tab, ".advice") == reason and chosen_view(tab) == view
   }
 
   pick(tab, [(0, 0)])
   expect words(tab, ".advice") == "Drag from the volcano to the sea, or pick the embers one by one."
-  expect (tab.stored(:local, "journal") else `{"island":1,"moves":[]}`) == `{"island":1,"moves":[]}`
+  expect (save_of(tab) else `{"island":1,"moves":[]}`) == `{"island":1,"moves":[]}`
 }

@@ -4,11 +4,10 @@ import json
 import test_tabs { BrowserTab, TestColor, css, open_blank_tab, wait }
 import ./paint/camera { Camera, Point }
 import ./rules/game { Game }
-import ./rules/hex { Hex }
 import ./rules/journal { Journal, Move }
+import ./rules/samples { index_of }
 import ./rules/terrain
-
-const first_tiles = terrain.new_game(1).tiles
+import ./rules/tile { Tile }
 
 pub fn open_game() -> BrowserTab {
   tab = open_blank_tab()
@@ -21,12 +20,36 @@ pub fn open_game() -> BrowserTab {
 pub fn open_after(moves: [Move]) -> BrowserTab {
   tab = open_game()
   tab.set_reduced_motion(true)
-  tab.store(:local, "journal", json.encode(Journal { island: 1, moves }))
+  store_moves(tab, moves)
   tab
 }
 
+// A small window paints faster.
+pub fn open_small(moves: [Move]) -> BrowserTab {
+  tab = open_after(moves)
+  tab.resize(360, 640)
+  tab
+}
+
+pub fn open_future(moves: [Move]) -> BrowserTab {
+  tab = open_after(moves)
+  tab.press("4")
+  tab
+}
+
+// Replaces the saved game, as another tab would.
+pub fn store_moves(tab: BrowserTab, moves: [Move], island: Int = 1, is_heard: Bool = true) {
+  store_save(tab, json.encode(Journal { island, moves }), is_heard)
+}
+
+pub fn store_save(tab: BrowserTab, text: Str, is_heard: Bool = true) {
+  tab.store(:local, "journal", text, is_heard)
+}
+
+pub fn save_of(tab: BrowserTab) -> Text? { tab.stored(:local, "journal") }
+
 pub fn saved_game(tab: BrowserTab) -> Game {
-  text = tab.stored(:local, "journal") else return terrain.new_game(1)
+  text = save_of(tab) else return terrain.new_game(1)
   json.decode<Journal>(text).replay()
 }
 
@@ -41,23 +64,24 @@ pub fn camera_of(tab: BrowserTab) -> Camera {
   Camera { width: box.width, height: box.height }
 }
 
-// Where a tile's top is on the canvas now that flows have raised it, or a spot that's below that.
-pub fn top_of(tab: BrowserTab, q: Int, r: Int, down: F64 = 0.0) -> Point {
-  tile =
-    saved_game(tab).tiles.first_where(tile => tile.place == Hex { q, r }) else panic("no such tile")
-  camera_of(tab).to_pixels(camera.top(tile).moved(0.0, down))
+// The island that the page should be showing. A damaged save opens as island 1.
+fn shown_tiles(tab: BrowserTab) -> List<Tile> {
+  journal = json.try_decode<Journal>(save_of(tab) else "") else Journal { island: 1 }
+  game = journal.replay()
+  if not game.is_over() { return game.tiles }
+  game.tiles_after(tab.value("Look back").to_int() else panic("not a turn"))
 }
 
-// Where a tile is on the canvas, or a spot that's `right` of its middle, in tile widths.
-pub fn pixel_of(tab: BrowserTab, q: Int, r: Int, right: F64 = 0.0) -> Point {
-  tile = first_tiles.first_where(tile => tile.place == Hex { q, r }) else panic("no such tile")
-  camera_of(tab).to_pixels(camera.top(tile).moved(right, 0.0))
+// Where the middle of a tile's top is on the canvas, at the height that it has now. `right` and
+// `down` are in tile widths.
+pub fn top_of(tab: BrowserTab, q: Int, r: Int, right: F64 = 0.0, down: F64 = 0.0) -> Point {
+  camera_of(tab).to_pixels(camera.top(shown_tiles(tab)[index_of(q, r)]).moved(right, down))
 }
 
 pub fn crater_of(tab: BrowserTab) -> Point { top_of(tab, 0, 0, down: -0.42) }
 
 pub fn point(tab: BrowserTab, q: Int, r: Int, right: F64 = 0.0) {
-  pixel = pixel_of(tab, q, r, right)
+  pixel = top_of(tab, q, r, right)
   tab.point_at(css("#island"), pixel.x, pixel.y)
 }
 
@@ -98,7 +122,7 @@ pub fn drag(tab: BrowserTab, hand: Hand, pixels: [Point]) {
 }
 
 pub fn pick(tab: BrowserTab, places: [(Int, Int)]) {
-  for (q, r) in places { click_at(tab, pixel_of(tab, q, r)) }
+  for (q, r) in places { click_at(tab, top_of(tab, q, r)) }
 }
 
 pub fn pour(tab: BrowserTab, places: [(Int, Int)]) {
@@ -106,14 +130,40 @@ pub fn pour(tab: BrowserTab, places: [(Int, Int)]) {
   tab.click("Let it harden")
 }
 
+pub fn look_ahead(tab: BrowserTab, turn: Int) { tab.type("Look ahead", "{turn}") }
+
 pub fn words(tab: BrowserTab, selector: Str) -> Text { tab.texts(css(selector)).join(" | ") }
 
 pub fn lava_left(tab: BrowserTab) -> Text { words(tab, ".gauge").replace(" lava left", "") }
 
+pub fn chosen_view(tab: BrowserTab) -> Text { words(tab, ".lenses [aria-pressed=true]") }
+
+pub fn notes_on(tab: BrowserTab, q: Int, r: Int) -> Text {
+  point(tab, q, r)
+  words(tab, ".notes h2, .notes small, .notes p")
+}
+
 pub fn color_of(tab: BrowserTab, q: Int, r: Int, right: F64 = 0.0) -> TestColor {
   wait(300ms)
-  pixel = pixel_of(tab, q, r, right)
+  pixel = top_of(tab, q, r, right)
   tab.color_at(css("#island"), pixel.x, pixel.y)
 }
 
 pub fn is_fiery(color: TestColor) -> Bool { color.r > 220 and color.r > color.b + 50 }
+
+// An ember is #ff7a1f, and its green tells it from lava.
+pub fn is_ember(color: TestColor) -> Bool { color.g == 0x7a }
+
+// Searches the air over a tile for the red of a bird's body.
+pub fn has_bird(tab: BrowserTab, q: Int, r: Int) -> Bool {
+  wait(300ms)
+  middle = top_of(tab, q, r)
+  for down in -24..=6 by 2 {
+    for right in -18..=18 by 6 {
+      color = tab.color_at(css("#island"), middle.x + F64(right), middle.y + F64(down))
+      if (color.r, color.g, color.b) == (238, 43, 43) { return true }
+    }
+  }
+
+  false
+}

@@ -3,8 +3,8 @@ import random
 import test_tabs { BrowserTab, css, wait }
 import ./paint/camera { Point }
 import ./player {
-  click_at, color_of, is_fiery, lava_left, open_after, open_game, pick, pixel_of, point, pour,
-  words,
+  click_at, color_of, drag, has_bird, is_ember, is_fiery, lava_left, open_after, open_game,
+  open_small, pick, point, pour, save_of, top_of, words,
 }
 import ./rules/samples { east, full_flow, lays, ridge_moves }
 
@@ -30,8 +30,8 @@ test "embers show where lava can go, and lava shows where it's been laid" {
   expect is_fiery(color_of(tab, 2, 0))
 
   // Water that's 2 deep has an ember on each side of its middle, and none on it.
-  expect color_of(tab, 5, 0, right: 0.115).g == 122 and color_of(tab, 5, 0).g != 122
-  expect color_of(tab, 4, -1).g == 122
+  expect is_ember(color_of(tab, 5, 0, right: 0.115)) and not is_ember(color_of(tab, 5, 0))
+  expect is_ember(color_of(tab, 4, -1))
 }
 
 test "one quick drag lays every tile that it crosses, and hovering lays none" {
@@ -96,7 +96,7 @@ test "Undo goes back through a turn, and then through its tiles" {
 
 test "a finger lays lava, and a touch that's interrupted lifts nothing" {
   tab = open_game()
-  (first, second) = (pixel_of(tab, 1, 0), pixel_of(tab, 2, 0))
+  (first, second) = (top_of(tab, 1, 0), top_of(tab, 2, 0))
   tab.finger_down(css("#island"), first.x, first.y)
   tab.finger_move(css("#island"), second.x, second.y)
   tab.finger_up()
@@ -123,7 +123,7 @@ test "a finger on the volcano doesn't steer or end another finger's press" {
   (slide, left) = each((2.0, "6 of 8"), (20.0, "5 of 8"))
   tab = open_game()
   pick(tab, [(1, 0), (2, 0), (2, -1)])
-  (vent, molten) = (pixel_of(tab, 0, 0), pixel_of(tab, 2, -1))
+  (vent, molten) = (top_of(tab, 0, 0), top_of(tab, 2, -1))
   tab.finger_down(css("#island"), vent.x, vent.y)
   tab.finger_down(css("#island"), molten.x, molten.y, finger: 2)
   tab.finger_move(css("#island"), vent.x, vent.y - slide)
@@ -135,7 +135,7 @@ test "a finger on the volcano doesn't steer or end another finger's press" {
 
 test "a pinch that starts on two embers lays neither" {
   tab = open_game()
-  (left, right) = (pixel_of(tab, -1, 0), pixel_of(tab, 1, 0))
+  (left, right) = (top_of(tab, -1, 0), top_of(tab, 1, 0))
   tab.finger_down(css("#island"), left.x, left.y)
   tab.finger_down(css("#island"), right.x, right.y, finger: 2)
   tab.finger_move(css("#island"), left.x - 100.0, left.y)
@@ -147,10 +147,9 @@ test "a pinch that starts on two embers lays neither" {
 
 test "no pinch changes the game, wherever it starts and whichever finger moves" {
   set_time_limit(2m)
-  tab = open_after(lays([(1, 0), (2, 0), (-1, 0)]))
-  tab.resize(360, 640)
-  game = tab.stored(:local, "journal")
-  vent = pixel_of(tab, 0, 0)
+  tab = open_small(lays([(1, 0), (2, 0), (-1, 0)]))
+  game = save_of(tab)
+  vent = top_of(tab, 0, 0)
   var rng = random.new(1)
   for _ in 0..20 {
     bearing = rng.float() * tau
@@ -166,13 +165,13 @@ test "no pinch changes the game, wherever it starts and whichever finger moves" 
     goal = middle.moved(3.0 * out * right, 3.0 * out * down)
     tab.finger_move(css("#island"), goal.x, goal.y, finger: mover)
     for (finger, _) in fingers { tab.finger_up(finger: finger) }
-    expect tab.stored(:local, "journal") == game
+    expect save_of(tab) == game
   }
 }
 
 test "a tap lays a tile, even if the finger shifts a little, and another lifts it" {
   tab = open_game()
-  (middle, beside) = (pixel_of(tab, 1, 0), pixel_of(tab, 1, 0, right: 0.35))
+  (middle, beside) = (top_of(tab, 1, 0), top_of(tab, 1, 0, right: 0.35))
   for left in ["7 of 8", "8 of 8"] {
     tab.finger_down(css("#island"), middle.x, middle.y)
     tab.finger_move(css("#island"), beside.x, beside.y)
@@ -233,12 +232,7 @@ test "a drag that only grazes a forest leaves it standing" {
 
 test "a drag along a ridge leaves the forest behind it standing" {
   tab = open_after(ridge_moves())
-  step = pixel_of(tab, 0, 0, right: 0.11).x - pixel_of(tab, 0, 0).x
-  (from, to) = (pixel_of(tab, 0, -1), pixel_of(tab, -1, -1))
-  tab.point_at(css("#island"), from.x, from.y - 2.0 * step)
-  tab.pointer_down()
-  tab.point_at(css("#island"), to.x, to.y - 3.0 * step)
-  tab.pointer_up()
+  drag(tab, :mouse, [top_of(tab, 0, -1), top_of(tab, -1, -1)])
   expect words(tab, ".advice, .gauge") == "Keep going, down to the sea. | 11 of 13 lava left"
 }
 
@@ -251,20 +245,6 @@ test "a honeycreeper is painted over its tile for as long as it lives there" {
   expect has_bird(tab, -1, 1)
   tab.click("Sleep")
   expect not has_bird(tab, -1, 1)
-}
-
-// Searches the air over a tile for the red of a bird's body.
-pub fn has_bird(tab: BrowserTab, q: Int, r: Int) -> Bool {
-  wait(300ms)
-  middle = pixel_of(tab, q, r)
-  for down in -24..=6 by 2 {
-    for right in -18..=18 by 6 {
-      color = tab.color_at(css("#island"), middle.x + F64(right), middle.y + F64(down))
-      if (color.r, color.g, color.b) == (238, 43, 43) { return true }
-    }
-  }
-
-  false
 }
 
 test "a drag that starts on the crater lays nothing behind the volcano" {
@@ -320,8 +300,8 @@ test "wherever the volcano is painted, a mouse or a finger leaves the flow alone
 // Finds the top of the volcano on the canvas itself. It looks the same on both charts, and the
 // tiles behind it don't.
 fn summit_pixels(tab: BrowserTab) -> List<Point> {
-  vent = pixel_of(tab, 0, 0)
-  step = pixel_of(tab, 0, 0, right: 0.09).x - vent.x
+  vent = top_of(tab, 0, 0)
+  step = top_of(tab, 0, 0, right: 0.09).x - vent.x
   var grid = List<Point>()
   for up in 3..=7 {
     for right in -3..=3 {

@@ -1,6 +1,6 @@
 // The numbers on the charts, as the page paints them.
 import test_tabs { BrowserTab, css, wait }
-import ../player { open_after, pixel_of, saved_game, top_of }
+import ../player { open_after, saved_game, store_save, top_of }
 import ../rules/hex { Hex }
 import ../rules/samples { long_game, ridge_moves }
 import ../rules/tile { Tile }
@@ -46,7 +46,7 @@ test "all through a game, each tile of land has its true numbers, and the sea ha
     with test_tabs, Lettering = FakeLettering {} {
   set_time_limit(2m)
   tab = open_after([])
-  tab.store(:local, "journal", long_game)
+  store_save(tab, long_game)
   for turn in [0, 5, 14] {
     tab.type("Look back", "{turn}")
     tiles = saved_game(tab).tiles_after(turn)
@@ -60,7 +60,7 @@ test "all through a game, each tile of land has its true numbers, and the sea ha
 
 // How many pixels there are from the first white one to the last, across a tile's number.
 fn ink_width(tab: BrowserTab, q: Int, r: Int) -> Int {
-  middle = pixel_of(tab, q, r)
+  middle = top_of(tab, q, r)
   row = List.filled_by(
     49,
     i => tab.color_at(css("#island"), middle.x + F64(i - 24), middle.y - 5.0),
@@ -106,7 +106,7 @@ test "on both charts, just the numbers behind a ridge are faint, also when looki
     with test_tabs, Lettering = FakeLettering {} {
   set_time_limit(2m)
   tab = open_after([])
-  tab.store(:local, "journal", long_game)
+  store_save(tab, long_game)
   for turn in [5, 14] {
     tab.type("Look back", "{turn}")
     tiles = saved_game(tab).tiles_after(turn)
