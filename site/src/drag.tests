@@ -1,19 +1,30 @@
-// What a drag lays, by mouse and by finger.
+// What a drag lays, by mouse and by finger. interruptions.tests has all that cuts one short.
 import random
-import test_tabs { BrowserTab, role }
+import test_tabs { BrowserTab, css }
 import ./advice
 import ./player {
   Hand, camera_of, crater_of, drag, laid, lava_left, let_go, open_after, open_game, open_small,
-  pick, press_at, save_of, saved_game, slide_to, store_moves, top_of, words,
+  pick, point, press_at, saved_game, slide_to, store_moves, top_of, words,
 }
 import ./referee
 import ./rules/journal { Journal, Move }
-import ./rules/samples { east, lays, ridge_moves }
+import ./rules/samples { east, ridge_moves }
 
 with test_tabs
 
 const out_of_touch = "Lava has to get there from the vent. Follow the embers."
 const uphill = "Lava never runs uphill."
+
+test "one quick drag lays every tile that it crosses, and hovering lays none" {
+  tab = open_game()
+  point(tab, 0, 0)
+  tab.pointer_down()
+  point(tab, 4, 0)
+  tab.pointer_up()
+  expect lava_left(tab) == "4 of 8"
+  point(tab, 5, 0)
+  expect lava_left(tab) == "4 of 8"
+}
 
 test "a drag from the crater reaches the sea past a middle that it missed, a move for each tile" {
   (tab, hand) = (open_game(), each(Hand.mouse, Hand.finger))
@@ -74,6 +85,50 @@ test "a drag that bends on its first tile doesn't cut the corner" {
   expect laid(tab) == [(1, 0), (2, 0)]
 }
 
+test "a drag that starts on the crater lays nothing behind the volcano" {
+  tab = open_game()
+  tab.resize(1280, 800)
+  tab.point_at(css("#island"), 461.0, 273.0)
+  tab.pointer_down()
+  for (q, r) in east { point(tab, q, r) }
+  tab.pointer_up()
+  expect lava_left(tab) == "4 of 8" and tab.is_visible("174 once it hardens")
+}
+
+test "a drag that only grazes a forest leaves it standing" {
+  tab = open_game()
+  point(tab, -1, 1)
+  tab.pointer_down()
+  point(tab, -2, 1, right: 0.4)
+  tab.pointer_up()
+  expect words(tab, ".notes h2") == "Old forest" and lava_left(tab) == "7 of 8"
+}
+
+test "a drag along a ridge leaves the forest behind it standing" {
+  tab = open_after(ridge_moves())
+  drag(tab, :mouse, [top_of(tab, 0, -1), top_of(tab, -1, -1)])
+  expect words(tab, ".advice, .gauge") == "Keep going, down to the sea. | 11 of 13 lava left"
+}
+
+test "a drag that starts on the open ocean lays nothing" {
+  tab = open_game()
+  corner = Point(5.0, camera_of(tab).height - 5.0)
+  drag(tab, :mouse, [corner, top_of(tab, 0, 0)] + east.map(((q, r)) => top_of(tab, q, r)))
+  expect laid(tab) == [] and lava_left(tab) == "8 of 8"
+  expect words(tab, ".advice") == "Drag from the volcano to the sea, or pick the embers one by one."
+}
+
+test "a drag can go off the canvas, and ends when it's let go there" {
+  tab = open_game()
+  shore = top_of(tab, 4, 0)
+  on_panel = Point(camera_of(tab).width + 100.0, shore.y)
+  drag(tab, :mouse, [top_of(tab, 0, 0), shore, on_panel])
+  expect laid(tab) == east + [(5, 0)] and lava_left(tab) == "2 of 8"
+  expect words(tab, ".advice") == "There isn't enough lava left for that tile."
+  slide_to(tab, :mouse, top_of(tab, -1, 0))
+  expect laid(tab) == east + [(5, 0)]
+}
+
 test "on a chart, the ember of a forest behind a ridge needs a press of its own" {
   (tab, hand) = (open_after(ridge_moves()), each(Hand.mouse, Hand.finger))
   tab.click("Heights")
@@ -81,15 +136,6 @@ test "on a chart, the ember of a forest behind a ridge needs a press of its own"
   expect laid(tab) == [(0, -1), (-1, -1)] and lava_left(tab) == "11 of 13"
   drag(tab, hand, [top_of(tab, 0, -2, down: 0.22)])
   expect laid(tab) == [(0, -1), (-1, -1), (0, -2)] and lava_left(tab) == "10 of 13"
-}
-
-test "opening the help ends a drag" {
-  (tab, hand) = (open_game(), each(Hand.mouse, Hand.finger))
-  press_at(tab, hand, top_of(tab, 1, 0))
-  tab.press("?")
-  slide_to(tab, hand, top_of(tab, 4, 0))
-  let_go(tab, hand)
-  expect laid(tab) == [(1, 0)] and tab.is_visible("Pour to the sea")
 }
 
 // Starts again after these moves, and holds one drag through these points of the picture to the
@@ -134,46 +180,4 @@ test "a drag that wanders keeps the rule, on a new island and among ridges" {
 
     expect_rule_is_kept(tab, hand, moves, path)
   }
-}
-
-test "once any dialog has opened, a press changes nothing more, even after the dialog closes" {
-  set_time_limit(3m)
-  (tab, hand) = (open_small([]), each(Hand.mouse, Hand.finger))
-
-  // The presses are on the vent, on lava and on an ember. Some never leave their tile.
-  for button in ["How to play", "New island"] {
-    for (from, to, closes_first) in [
-      (0, 4, false), (1, 1, false), (1, 4, true), (2, 2, true), (2, 4, false),
-    ] {
-      store_moves(tab, lays([(1, 0)]))
-      press_at(tab, hand, top_of(tab, from, 0))
-      tab.press_in(button, "enter")
-      expect tab.count(role(:dialog)) == 1
-      game = save_of(tab)
-      if closes_first { tab.press("escape") }
-      slide_to(tab, hand, top_of(tab, to, 0))
-      let_go(tab, hand)
-      expect save_of(tab) == game
-      if not closes_first { tab.press("escape") }
-    }
-  }
-}
-
-test "a drag that starts on the open ocean lays nothing" {
-  tab = open_game()
-  corner = Point(5.0, camera_of(tab).height - 5.0)
-  drag(tab, :mouse, [corner, top_of(tab, 0, 0)] + east.map(((q, r)) => top_of(tab, q, r)))
-  expect laid(tab) == [] and lava_left(tab) == "8 of 8"
-  expect words(tab, ".advice") == "Drag from the volcano to the sea, or pick the embers one by one."
-}
-
-test "a drag can go off the canvas, and ends when it's let go there" {
-  tab = open_game()
-  shore = top_of(tab, 4, 0)
-  on_panel = Point(camera_of(tab).width + 100.0, shore.y)
-  drag(tab, :mouse, [top_of(tab, 0, 0), shore, on_panel])
-  expect laid(tab) == east + [(5, 0)] and lava_left(tab) == "2 of 8"
-  expect words(tab, ".advice") == "There isn't enough lava left for that tile."
-  slide_to(tab, :mouse, top_of(tab, -1, 0))
-  expect laid(tab) == east + [(5, 0)]
 }

@@ -3,7 +3,7 @@ import test_tabs { BrowserTab, TestColor, css, wait }
 import ./paint/camera { Point }
 import ./player {
   Hand, camera_of, color_of, drag, is_ember, laid, lava_left, let_go, notes_on, open_after,
-  open_game, pick, press_at, save_of, saved_game, slide_to, store_moves, top_of, words,
+  open_game, pick, press_at, save_of, saved_game, slide_to, top_of, words,
 }
 import ./rules/samples { east, full_flow, lays, ridge_moves }
 
@@ -128,35 +128,6 @@ test "a press that leaves its tile moves nothing, even if it comes back" {
   expect laid(tab) == full_flow and words(tab, ".advice strong") == ""
   let_go(tab, hand)
   expect laid(tab) == ending_on(2, 1)
-}
-
-test "a press that's interrupted, by a dialog or a pinch, moves nothing" {
-  set_time_limit(2m)
-  tab = open_after(lays(full_flow))
-  for hand in Hand.all {
-    press_at(tab, hand, top_of(tab, 2, 1))
-    tab.press("?")
-    let_go(tab, hand)
-    tab.press("escape")
-    expect laid(tab) == full_flow
-  }
-
-  (left, right) = (top_of(tab, -1, 0), top_of(tab, 2, 1))
-  tab.finger_down(css("#island"), left.x, left.y)
-  tab.finger_down(css("#island"), right.x, right.y, finger: 2)
-  tab.finger_move(css("#island"), left.x - 100.0, left.y)
-  tab.finger_up()
-  tab.finger_up(finger: 2)
-  expect laid(tab) == full_flow
-}
-
-test "a press on an ordinary ember moves nothing, though another tab uses up the lava under it" {
-  set_time_limit(2m)
-  tab = open_after(lays(full_flow[..6]))
-  press_at(tab, :finger, top_of(tab, 2, 1))
-  store_moves(tab, lays(full_flow))
-  let_go(tab, :finger)
-  expect laid(tab) == full_flow and words(tab, ".advice") == too_little
 }
 
 fn color_near(tab: BrowserTab, pixel: Point, right: F64) -> TestColor {

@@ -1,9 +1,22 @@
 import random { Rng }
 import test_tabs { BrowserTab, css, wait }
-import ./player { chosen_view, open_game, open_small, pick, save_of, words }
-import ./rules/samples { sleeps }
+import ./player { chosen_view, lava_left, open_game, open_small, pick, save_of, words }
+import ./rules/samples { east, sleeps }
 
 with test_tabs
+
+test "a flow is laid a tile at a time, and can harden only at the sea" {
+  tab = open_game()
+  expect lava_left(tab) == "8 of 8" and tab.is_disabled("Undo")
+  pick(tab, east[..3])
+  expect lava_left(tab) == "5 of 8" and tab.count(css(".gauge i.spent")) == 3
+  expect words(tab, ".advice") == "Keep going, down to the sea."
+  expect tab.is_disabled("Let it harden")
+  pick(tab, [(4, 0), (5, 0)])
+  expect lava_left(tab) == "2 of 8"
+  tab.double_click("Let it harden")
+  expect lava_left(tab) == "7 of 7"
+}
 
 // Does something that's on offer. The choices keep a game near its end, which has the most to show.
 fn act(tab: BrowserTab, edit rng: Rng) {

@@ -1,4 +1,5 @@
-// A press on the island, from its start to each way that it ends, in that order.
+// A press on the island, from its start to each way that it ends, in that order. press.tests has
+// clicks and taps, and interruptions.tests has all that cuts a press short.
 import ./drag { Drag }
 import ./looking
 import ./paint/aim
@@ -103,10 +104,10 @@ pub fn let_go(pointer: Pointer) {
 
   // The pointer may have gone further since its last move.
   if @held?.pointer.position != pointer.position { slide_to(pointer) }
-  if @held.take()?.phase is some(:waiting(first, _) | :second_finger(first)) { pick(first) }
+  if @held.take()?.phase is some(:waiting(first, _) | :second_finger(first)) { pick_first(first) }
 }
 
-fn pick(first: FirstTile) {
+fn pick_first(first: FirstTile) {
   // Enter or another tab can change the game under a press, which wasn't meant to move a tile.
   if play.hollow_ember_tiles.has(first.index) and not first.had_hollow_embers {
     play.refuse(first.index)
