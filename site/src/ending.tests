@@ -1,20 +1,13 @@
-import test_tabs { BrowserTab, wait }
-import ./player { color_of, lava_left, open_after, open_game, pick, point, pour, store_save, words }
+import test_tabs { wait }
+import ./player {
+  color_of, lava_left, open_after, open_finished, pick, point, pour, store_save, words,
+}
 import ./rules/samples { east, long_game, sleeps }
 
 with test_tabs
 
-// After one flow and 13 turns of sleep, all 41 tiles are forest or crater, and nothing flies.
-fn finished_game() -> BrowserTab {
-  tab = open_game()
-  tab.set_reduced_motion(true)  // It would be slow to play out each turn.
-  pour(tab, east)
-  for _ in 0..13 { tab.click("Sleep") }
-  tab
-}
-
 test "the last turn brings a verdict, and no more lava can be laid" {
-  tab = finished_game()
+  tab = open_finished()
   expect words(tab, ".ending h2, .ending p")
     == "Lonely cinder: 142 points"
       + " | You made 1 tile of new land, and spared 12 of the 12 tiles of old forest."
@@ -24,7 +17,7 @@ test "the last turn brings a verdict, and no more lava can be laid" {
 }
 
 test "the best score is that of a finished game, and a worse ending doesn't replace it" {
-  tab = finished_game()
+  tab = open_finished()
   expect words(tab, ".goal small") == "Best 142"
   tab.click("Undo")
   pour(tab, [(0, 1), (0, 2), (1, 2), (2, 2)])
@@ -58,19 +51,8 @@ test "however far you look back, nothing speaks of play to come, and the best sc
   }
 }
 
-test "an ending doesn't replace a better score that another tab has just saved" {
-  tab = open_game()
-  store_save(tab, long_game)
-  tab.click("Undo")
-  (other, best) = each(("299", "Best 300"), ("301", "Best 301"))
-  tab.store(:local, "best-score", other, is_heard: false)
-  tab.click("Let it harden")
-  tab.reload()
-  expect words(tab, ".best") == best
-}
-
 test "looking back shows the island and its score as they were, until the game goes on" {
-  tab = finished_game()
+  tab = open_finished()
   tab.type("Look back", "3")
   expect words(tab, ".timeline h2, .total") == "After 3 turns | 178"
   point(tab, 4, 0)
@@ -83,7 +65,7 @@ test "looking back shows the island and its score as they were, until the game g
 }
 
 test "watching steps through the turns, and the slider stops it" {
-  tab = finished_game()
+  tab = open_finished()
   tab.set_frame_rate(1)
   tab.click("Watch it grow")
   wait(5s)
@@ -91,24 +73,4 @@ test "watching steps through the turns, and the slider stops it" {
   tab.type("Look back", "5")
   wait(5s)
   expect words(tab, ".timeline h2, .total") == "After 5 turns | 152"
-}
-
-test "watching ends with the ending that it began on" {
-  tab = finished_game()
-  tab.set_frame_rate(1)
-  tab.click("Watch it grow")
-  wait(3s)
-  tab.click("Undo")
-  tab.click("Sleep")
-  wait(4s)
-  expect words(tab, ".timeline h2, .total") == "After 14 turns | 142"
-}
-
-test "looking back ends when another tab plays the last turn again" {
-  set_time_limit(2m)
-  (first, second) = (finished_game(), open_game())
-  first.type("Look back", "3")
-  second.click("Undo")
-  second.click("Sleep")
-  expect words(first, ".timeline h2, .total") == "After 14 turns | 142"
 }

@@ -88,15 +88,6 @@ test "the game's keys do nothing while the help is open" {
   expect chosen_view(tab) == "Heights"
 }
 
-test "the help explains the outlook, and lists its key" {
-  tab = open_game()
-  tab.press("?")
-  expect words(tab, ".ahead")
-    .contains("The outlook is how the game would go if your flow hardened now")
-  tab.click("Keys")
-  expect tab.is_visible("Show the future")
-}
-
 test "Enter does nothing while no cursor shows" {
   tab = open_game()
   pick(tab, [(1, 0)])

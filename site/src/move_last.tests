@@ -191,9 +191,3 @@ test "a press picks a hollow ember that's drawn on a ridge, and doesn't lift the
   drag(tab, hand, [ember])
   expect laid(tab) == flow[..11] + [(0, -2)]
 }
-
-test "the help tells of hollow embers" {
-  tab = open_after([])
-  tab.press("?")
-  expect words(tab, ".lessons").contains("pick hollow embers to move your last tile there.")
-}

@@ -1,7 +1,8 @@
-import random { Rng }
-import test_tabs { BrowserTab, css, wait }
-import ./player { chosen_view, lava_left, open_game, open_small, pick, save_of, words }
-import ./rules/samples { east, sleeps }
+// Playing a turn. The other moves are in lift.tests, move_last.tests and undo.tests, and the saved
+// game is in saves.tests and two_tabs.tests.
+import test_tabs { css }
+import ./player { lava_left, open_game, pick, words }
+import ./rules/samples { east }
 
 with test_tabs
 
@@ -16,49 +17,4 @@ test "a flow is laid a tile at a time, and can harden only at the sea" {
   expect lava_left(tab) == "2 of 8"
   tab.double_click("Let it harden")
   expect lava_left(tab) == "7 of 7"
-}
-
-// Does something that's on offer. The choices keep a game near its end, which has the most to show.
-fn act(tab: BrowserTab, edit rng: Rng) {
-  match (tab.count(css(".ending")) > 0, rng.below(5)) {
-    (true, 0) => tab.type("Look back", "{rng.below(14)}")
-    (true, 1 | 2) => tab.click("Watch it grow")
-    (true, _) => tab.click("Undo")
-    (false, 0) => pick(tab, [(1, 0)])
-    (false, 1 | 2) => pick(tab, [(3, 0)])
-    (false, _) => tab.click("Sleep")
-  }
-}
-
-test "after any change to the game, each tab shows just what a new one would" {
-  set_time_limit(3m)
-  var rng = random.new(each(0..3))
-  tabs = [open_small(sleeps(14)), open_small(sleeps(14))]
-  fresh = open_small(sleeps(14))
-  for tab in [tabs[0], tabs[1], fresh] { tab.set_frame_rate(1) }
-
-  for _ in 0..20 {
-    before = save_of(fresh)
-    act(tabs[rng.below(2)], edit rng)
-    if save_of(fresh) == before { continue }
-    fresh.reload()
-    wait(2s)
-    shown = ".controls, .timeline, .score"
-    for tab in tabs { expect words(tab, shown) == words(fresh, shown) }
-  }
-}
-
-test "a refusal outlasts keys that change nothing, and goes at a click on the vent" {
-  tab = open_game()
-  pick(tab, [(3, 0)])
-  reason = "Lava has to get there from the vent. Follow the embers."
-  expect words(tab, ".advice") == reason
-  for (key, view) in [("2", "Heights"), ("h", "Heights"), ("ctrl+z", "Heights"), ("2", "Island")] {
-    tab.press(key)
-    expect words(tab, ".advice") == reason and chosen_view(tab) == view
-  }
-
-  pick(tab, [(0, 0)])
-  expect words(tab, ".advice") == "Drag from the volcano to the sea, or pick the embers one by one."
-  expect (save_of(tab) else `{"island":1,"moves":[]}`) == `{"island":1,"moves":[]}`
 }

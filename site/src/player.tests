@@ -5,7 +5,7 @@ import test_tabs { BrowserTab, TestColor, css, open_blank_tab, wait }
 import ./paint/camera { Camera, Point }
 import ./rules/game { Game }
 import ./rules/journal { Journal, Move }
-import ./rules/samples { index_of }
+import ./rules/samples { east, index_of }
 import ./rules/terrain
 import ./rules/tile { Tile }
 
@@ -28,6 +28,15 @@ pub fn open_after(moves: [Move]) -> BrowserTab {
 pub fn open_small(moves: [Move]) -> BrowserTab {
   tab = open_after(moves)
   tab.resize(360, 640)
+  tab
+}
+
+// After one flow and 13 turns of sleep, all 41 tiles are forest or crater, and nothing flies.
+pub fn open_finished() -> BrowserTab {
+  tab = open_game()
+  tab.set_reduced_motion(true)  // It would be slow to play out each turn.
+  pour(tab, east)
+  for _ in 0..13 { tab.click("Sleep") }
   tab
 }
 
