@@ -2,7 +2,9 @@
 // view's slider is in future.tests.
 import random { Rng }
 import test_tabs { BrowserTab, css, wait }
-import ./player { chosen_view, open_finished, open_game, open_small, pick, save_of, words }
+import ./player {
+  chosen_view, open_after, open_finished, open_game, open_small, pick, save_of, words,
+}
 import ./rules/samples { east, sleeps }
 
 with test_tabs
@@ -20,6 +22,16 @@ test "a refusal outlasts keys that change nothing, and goes at a click on the ve
   pick(tab, [(0, 0)])
   expect words(tab, ".advice") == "Drag from the volcano to the sea, or pick the embers one by one."
   expect (save_of(tab) else `{"island":1,"moves":[]}`) == `{"island":1,"moves":[]}`
+}
+
+test "a refusal goes at a restart, even one that leaves the save as it was" {
+  tab = open_after([])
+  save = save_of(tab)
+  pick(tab, [(3, 0)])
+  expect words(tab, ".advice strong") == "Lava has to get there from the vent. Follow the embers."
+  tab.click("New island")
+  tab.click("Restart island 1")
+  expect words(tab, ".advice strong") == "" and save_of(tab) == save
 }
 
 test "a refusal goes when another tab moves the game on" {
