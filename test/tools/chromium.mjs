@@ -1,5 +1,5 @@
 // Opens the built site in Chromium, for the scripts in test/. They do what a page test can't: slow
-// the processor, crash the graphics, or force the colors.
+// the processor, crash the graphics, force the colors, or see the mouse's shape.
 import { spawn } from "node:child_process";
 import { once } from "node:events";
 import { mkdtempSync, readFileSync } from "node:fs";
