@@ -22,6 +22,7 @@ type Phase =
 
 data FirstTile { index: Int, had_hollow_embers: Bool }
 
+// This is only ever replaced whole. Code that edited it in place made a long drag 10 to 20% slower.
 var held: Press? = none
 
 pub fn start(pointer: Pointer) {
@@ -85,7 +86,7 @@ fn pour_along(take drag: Drag, path: [Point]) -> Phase {
 
 // changes.stet calls this when a turn ends, a move is undone or a new game begins.
 pub fn call_off() {
-  if edit @held is some(press) { press.phase = :called_off }
+  if @held is some(press) { @held = Press { ..press, phase: :called_off } }
 }
 
 // A scroll that puts another tile under a press mustn't pick the first, or make a drag of it.
@@ -104,7 +105,8 @@ pub fn let_go(pointer: Pointer) {
 
   // The pointer may have gone further since its last move.
   if @held?.pointer.position != pointer.position { slide_to(pointer) }
-  if @held.take()?.phase is some(:waiting(first, _) | :second_finger(first)) { pick_first(first) }
+  if @held?.phase is some(:waiting(first, _) | :second_finger(first)) { pick_first(first) }
+  @held = none
 }
 
 fn pick_first(first: FirstTile) {
@@ -119,7 +121,8 @@ fn pick_first(first: FirstTile) {
 // The canvas would go on hearing a press from behind a dialog, so opening one calls this. A
 // finger's first tile is laid, as a mouse's has been already.
 pub fn end_for_dialog() {
-  if @held.take()?.phase is some(:waiting(first, _)) { lay_first(first) }
+  if @held?.phase is some(:waiting(first, _)) { lay_first(first) }
+  @held = none
 }
 
 // The browser has taken the touch for itself, as it does to zoom.
